@@ -1,0 +1,44 @@
+// The colors of a grid's cells, as bit planes.
+import arrays
+import ./grid { Cell, Cells, Grid, Pose }
+
+pub table Color | letter: u8 | ink: Str {
+  white         | '.'        | "#ffffff"
+  red           | 'R'        | "#d92b2b"
+  orange        | 'O'        | "#f58a1f"
+  yellow        | 'Y'        | "#ffde3b"
+  green         | 'G'        | "#2fa866"
+  blue          | 'B'        | "#4aa3e8"
+  purple        | 'P'        | "#6f3fa8"
+  black         | 'K'        | "#222222"
+}
+
+// Plane k has the cells whose color's number has bit k set. The default is all white.
+pub data Paint { planes: [Cells; 3] = [0; 3] }
+
+pub fn Paint.color(self, cell: Cell) -> Color { Color.all[@color_number(cell)] }
+
+pub fn Paint.set(edit self, cell: Cell, color: Color) {
+  for k in 0..3 {
+    @planes[k] = (@planes[k] & ~grid.only(cell)) | (u64((Int(color) >> k) & 1) << cell)
+  }
+}
+
+// Returns the cells that have different colors in the two.
+pub fn Paint.differences(self, other: Paint) -> Cells {
+  claim every cell in 0..64 {
+    grid.has(result, cell) == (@color_number(cell) != other.color_number(cell))
+  } by bits
+
+  (@planes[0] ^ other.planes[0]) | (@planes[1] ^ other.planes[1]) | (@planes[2] ^ other.planes[2])
+}
+
+pub fn Paint.placed(self, size: Grid, pose: Pose) -> Paint {
+  Paint { planes: arrays.map(@planes, plane => size.place(plane, pose)) }
+}
+
+fn Paint.color_number(self, cell: Cell) -> Int {
+  Int(grid.has(@planes[0], cell))
+    + 2 * Int(grid.has(@planes[1], cell))
+    + 4 * Int(grid.has(@planes[2], cell))
+}

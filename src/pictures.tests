@@ -1,0 +1,38 @@
+test "it reads names and colors, and skips comments and blank lines" {
+  gallery = parse("\u{feff}# Flags\r\nOld flag:\r\n  .RO\r\n  YGB\r\n\r\nNight :\nPKK\nKKK")
+  expect gallery.size == Grid { width: 3, height: 2 }
+  expect gallery.pictures.map(picture => picture.name) == ["Old flag", "Night"]
+  expect [0, 1, 2, 8, 9, 10].map(cell => gallery.pictures[0].paint.color(cell))
+    == [:white, :red, :orange, :yellow, :green, :blue]
+  expect [0, 1].map(cell => gallery.pictures[1].paint.color(cell)) == [:purple, :black]
+}
+
+fn expect_refused(text: Str, line_number: Int, problem: Problem) {
+  _ = parse(text) catch error {
+    expect error == ParseError { line_number, problem }
+    return
+  }
+
+  expect false
+}
+
+test "each mistake is reported with its line" {
+  expect_refused("# nothing", 1, :no_pictures)
+  expect_refused("\nRR\nRR", 2, :no_name)
+  expect_refused(" :\nRR\nRR", 1, :no_name)
+  expect_refused("a:\nRR\nRR\na:\nGG\nGG", 4, :repeated_name)
+  expect_refused("a:\nRR\nRé", 3, :unknown_color)
+  expect_refused("a:\nRR\nRRR", 3, :ragged)
+  expect_refused("a:\nRR\nRR\nb:\nRRR\nRRR", 4, :different_size)
+}
+
+test "a picture that's too small or too large is refused" {
+  rows = each("", "RR", "R\nR", "RRRRRRRRR\nRRRRRRRRR", "RR\nRR\nRR\nRR\nRR\nRR\nRR\nRR\nRR")
+  expect_refused("a:\n{rows}", 1, :bad_size)
+}
+
+test "damaged input is read or refused, and never panics" (position: u8, byte: u8) {
+  var input = copy "a:\nRG\nB.\n\nb:\nKK\nYY\n".bytes
+  input[Int(position) % input.size] = byte
+  _ = parse(input.utf8_lossy()) catch error { expect 1 <= error.line_number <= 8 }
+}
