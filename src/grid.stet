@@ -15,6 +15,9 @@ pub type Cells = u64
 // to 7 it's first flipped from left to right, like a page, and then turned in the same way.
 pub type Pose = Int where 0 <= it < 8
 
+const top_row: Cells = 0xff
+const left_column: Cells = 0x0101_0101_0101_0101
+
 pub data Grid { width: Side, height: Side }
 
 pub fn is_flipped(pose: Pose) -> Bool { pose >= 4 }
@@ -52,8 +55,6 @@ pub fn neighbors(cells: Cells) -> Cells {
   ((cells <<% 1) & ~left_column) | ((cells & ~left_column) >> 1) | (cells <<% 8) | (cells >> 8)
 }
 
-const left_column: Cells = 0x0101_0101_0101_0101
-
 pub fn Grid.area(self) -> Int { @width * @height }
 
 pub fn Grid.cells(self) -> Cells {
@@ -61,8 +62,21 @@ pub fn Grid.cells(self) -> Cells {
     holds(result, row, column) == (row < @height and column < @width)
   } by bits
 
-  top_row = u64(0xff) >> (max_side - @width)
-  (top_row * left_column) >> (8 * (max_side - @height))
+  one_row = top_row >> (max_side - @width)
+  (one_row * left_column) >> (8 * (max_side - @height))
+}
+
+// Returns the cells along the four edges.
+pub fn Grid.rim(self) -> Cells {
+  claim every row in 0..8, column in 0..8 {
+    holds(result, row, column)
+      == (row < @height
+        and column < @width
+        and (row == 0 or row == @height - 1 or column == 0 or column == @width - 1))
+  } by bits
+
+  @cells()
+    & (top_row | (top_row << (8 * (@height - 1))) | left_column | (left_column << (@width - 1)))
 }
 
 // An oblong card that's given a quarter turn no longer lines up with the stack.
