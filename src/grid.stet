@@ -34,7 +34,7 @@ pub fn only(cell: Cell) -> Cells { u64(1) << cell }
 
 pub fn has(cells: Cells, cell: Cell) -> Bool { (cells >> cell) & 1 == 1 }
 
-pub inline fn each_cell(cells: Cells, visit: fn(Cell)) {
+pub inline fn each_bit(cells: Cells, visit: fn(Cell)) {
   var remaining = cells
   while remaining != 0 {
     visit(remaining.trailing_zeros())

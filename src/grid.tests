@@ -21,7 +21,7 @@ test "no pose loses a cell or moves one off the grid" (size: Grid, bits: u64, po
 
 test "cells are visited in reading order" {
   var visited = List<Int>()
-  each_cell(only(63) | only(0) | only(9), cell => visited.push(cell))
+  each_bit(only(63) | only(0) | only(9), cell => visited.push(cell))
   expect visited == [0, 9, 63]
 }
 
