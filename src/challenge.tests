@@ -1,0 +1,36 @@
+import ./model { SmallWorld, small_card, small_paint, two_by_two }
+import ./stack { Layer }
+
+expect [1, 2, 3, 4, 5, 26].map(cards => grade_for(cards).stars) == [1, 1, 2, 3, 4, 4]
+
+fn a_on_b(third: Card, steps: Int = default_steps) -> Challenge {
+  deck = [small_card("RG  ", "KK  "), small_card("YYB.", "PPPP"), third]
+  planned: Stack = [Layer { card: 0, pose: 0 }, Layer { card: 1, pose: 0 }]
+  Challenge.new(deck, two_by_two, Picture { name: "", paint: small_paint("RGB.") }, planned, steps)
+}
+
+test "a spare card that can only hide leaves the answer unique" {
+  expect a_on_b(small_card("O   ", "O   ")).uniqueness == :unique
+}
+
+test "a spare card whose back can show one right cell makes another answer" {
+  expect a_on_b(small_card("O   ", "B   ")).uniqueness == :several
+}
+
+test "a shorter stack replaces the planned one" {
+  expect a_on_b(small_card("KKKK", "GR.B")).answer == [Layer { card: 2, pose: 4 }]
+}
+
+test "a search that runs out of steps after one answer doesn't call it unique" {
+  // The third card fits on top, but the steps are spent before anything is tried under it.
+  expect a_on_b(small_card("R   ", "O   "), steps: 2).uniqueness == :unsettled
+}
+
+test "a challenge is unique just when trying every stack finds one answer" (world: SmallWorld) {
+  (deck, paint) = world.deal()
+  answers = model.answers(deck, paint).keys()
+  planned = answers.last() else return
+  made = Challenge.new(deck, deck[0].size, Picture { name: "", paint }, planned)
+  expect made.uniqueness == if answers.size == 1 { :unique } else { :several }
+  expect answers.has(made.answer) and answers.all(other => other.size >= made.answer.size)
+}
