@@ -4,6 +4,7 @@ import random { Rng }
 import ./card { Card }
 import ./grid { Grid }
 import ./paint { Color, Paint }
+import ./pictures { Gallery, Picture }
 import ./stack { Layer, Stack }
 
 // A window is none.
@@ -104,6 +105,17 @@ pub fn SmallWorld.deal(self) -> (List<Card>, Paint) {
 
 fn speckles(edit rng: Rng, size: Grid) -> Paint {
   Paint { planes: [rng.next() & size.cells(), 0, 0] }
+}
+
+// Pictures in random colors have little in common, so they're the hardest to fit on one deck.
+pub fn noise(size: Grid, count: Size, seed: Int) -> Gallery {
+  var rng = random.new(seed), made = List<Picture>()
+  for number in 1..=count {
+    planes = [rng.next() & size.cells(), rng.next() & size.cells(), rng.next() & size.cells()]
+    made.push(Picture { name: "noise {number}", paint: Paint { planes } })
+  }
+
+  Gallery { size, pictures: made }
 }
 
 pub const two_by_two = Grid { width: 2, height: 2 }
