@@ -78,6 +78,9 @@ fn Routes.new(size: Grid) -> Routes {
   routes
 }
 
+// A draft with no faults shows every picture by its plan.
+pub fn Draft.faults(self) -> Int { @wrong_cells + @shortfall }
+
 // Gives a picture another plan, which may be empty, and returns its old one.
 pub fn Draft.replan(edit self, index: Size, take plan: Stack) -> Stack {
   @count_plan(index, -1)
