@@ -6,8 +6,11 @@ import ./pictures { Picture }
 import ./solver { Findings, Fit, Limits }
 import ./stack { Stack }
 
+// A picture that looks the same when it's turned can't be unique, since its whole stack can be
+// turned too. It's `symmetric` if it has no other answers than those.
 pub table Uniqueness | label: Str {
   unique             | "unique"
+  symmetric          | "one answer, which also works turned"
   several            | "several answers"
   unsettled          | "may have other answers"
 }
@@ -40,7 +43,8 @@ pub fn Challenge.new(
   claim stack.shows(deck, result.answer, size, result.picture.paint)
 
   fits = deck.map(piece => Fit.new(piece, picture.paint))
-  uniqueness = judge(solver.solve(size, fits, Limits { stacks: 2, steps }))
+  turns = picture.paint.turns_to(picture.paint, size).size
+  uniqueness = judge(solver.solve(size, fits, Limits { stacks: turns + 1, steps }), turns)
   answer = shortest_stack(size, fits, planned.size - 1, steps) else planned
   if not stack.shows(deck, answer, size, picture.paint) {
     panic("an answer doesn't show its picture")
@@ -58,11 +62,14 @@ table grade_for(cards: Size) -> Grade {
   else  => :expert
 }
 
-fn judge(findings: Findings) -> Uniqueness {
+// `turns` is how many ways round the picture looks the same, so each answer is found that often.
+fn judge(findings: Findings, turns: Size) -> Uniqueness {
+  require turns >= 1
   claim (result is :unique) == (findings.is_exhaustive and findings.stacks.size == 1)
 
-  if findings.stacks.size > 1 { return :several }
-  if findings.stacks.size == 1 and findings.is_exhaustive { :unique } else { :unsettled }
+  if findings.stacks.size > turns { return :several }
+  if findings.stacks.is_empty() or not findings.is_exhaustive { return :unsettled }
+  if findings.stacks.size == 1 { :unique } else { :symmetric }
 }
 
 fn shortest_stack(size: Grid, fits: [Fit], most_cards: Int, steps: Int) -> Stack? {

@@ -31,6 +31,9 @@ test "a challenge is unique just when trying every stack finds one answer" (worl
   answers = model.answers(deck, paint).keys()
   planned = answers.last() else return
   made = Challenge.new(deck, deck[0].size, Picture { name: "", paint }, planned)
-  expect made.uniqueness == if answers.size == 1 { :unique } else { :several }
+  turns = [0, 1, 2, 3].map(quarters => stack.turned(planned, quarters))
+  expect (made.uniqueness is :unique) == (answers.size == 1)
+  expect (made.uniqueness is :several) == answers.any(other => not turns.has(other))
+  expect made.uniqueness is not :unsettled
   expect answers.has(made.answer) and answers.all(other => other.size >= made.answer.size)
 }

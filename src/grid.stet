@@ -24,6 +24,8 @@ pub fn is_flipped(pose: Pose) -> Bool { pose >= 4 }
 
 pub fn quarter_turns(pose: Pose) -> Int { pose % 4 }
 
+pub fn turned(pose: Pose, quarters: Size) -> Pose { pose / 4 * 4 + (pose + quarters) % 4 }
+
 pub fn cell_at(row: Int, column: Int) -> Cell {
   require 0 <= row < max_side, 0 <= column < max_side
 

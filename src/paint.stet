@@ -33,8 +33,23 @@ pub fn Paint.differences(self, other: Paint) -> Cells {
   (@planes[0] ^ other.planes[0]) | (@planes[1] ^ other.planes[1]) | (@planes[2] ^ other.planes[2])
 }
 
+// Takes these cells from self, and the rest from `beneath`.
+pub fn Paint.over(self, beneath: Paint, cells: Cells) -> Paint {
+  var mixed = Paint {}
+  for k in 0..3 {
+    mixed.planes[k] = (@planes[k] & cells) | (beneath.planes[k] & ~cells)
+  }
+
+  mixed
+}
+
 pub fn Paint.placed(self, size: Grid, pose: Pose) -> Paint {
   Paint { planes: arrays.map(@planes, plane => size.place(plane, pose)) }
+}
+
+// Returns each number of quarter turns, from 0 to 3, after which this looks like the other.
+pub fn Paint.turns_to(self, other: Paint, size: Grid) -> List<Int> {
+  [0, 1, 2, 3].filter(quarters => size.allows(quarters) and @placed(size, quarters) == other)
 }
 
 fn Paint.color_number(self, cell: Cell) -> Int {

@@ -7,7 +7,7 @@ import ./paint { Color, Paint }
 pub const max_cards = 26
 
 pub type CardIndex = Int where 0 <= it < max_cards
-pub type CardCount = Int where 1 <= it <= max_cards
+pub type CardCount = Int where 2 <= it <= max_cards
 
 pub data Layer { card: CardIndex, pose: Pose }
 
@@ -18,6 +18,11 @@ pub fn card_name(index: CardIndex) -> Text { "{Char(u8('A' + index))}" }
 
 // Returns a label such as C5. It's printed on the edge that this pose brings to the top.
 pub fn Layer.label(self) -> Text { "{card_name(@card)}{@pose + 1}" }
+
+// Turns the whole stack clockwise.
+pub fn turned(layers: [Layer], quarters: Size) -> Stack {
+  layers.map(layer => Layer { ..layer, pose: grid.turned(layer.pose, quarters) })
+}
 
 // Says whether the stack can be built from one deck, and has the picture's color in every cell.
 pub fn shows(deck: [Card], layers: [Layer], size: Grid, picture: Paint) -> Bool {

@@ -1,0 +1,70 @@
+// Designs a puzzle: makes many decks on all cores, and keeps the best.
+import parallel
+import random
+import ./anneal
+import ./card { Card }
+import ./challenge { Challenge }
+import ./draft { Depth, max_depth }
+import ./grid { Grid }
+import ./pictures { Gallery }
+import ./rivals
+import ./stack { CardCount }
+
+// The same settings give the same puzzle, on any number of cores.
+pub data Settings {
+  cards: CardCount,
+  seed: Int = 1,
+  attempts: Size = 16,     // decks to try for each depth
+  passes: Size = 300,      // of annealing, for each deck
+  changes: Size = 10_000,  // to get rid of a deck's rivals
+}
+
+// The challenges are in order, from the easiest.
+pub data Puzzle { size: Grid, deck: List<Card>, challenges: List<Challenge> }
+
+// Tries deep stacks first, and shallower ones only while some challenge has rivals. Returns none
+// if no attempt could show every picture.
+pub fn design(gallery: Gallery, settings: Settings) -> Puzzle? {
+  var best: Puzzle? = none, most_unrivaled = -1
+  for deepest in reverse 2..min(max_depth, settings.cards) + 1 {
+    made =
+      parallel.filled_by(settings.attempts, number => attempt(gallery, settings, deepest, number))
+    for outcome in take made {
+      puzzle = outcome else continue
+      if puzzle.unrivaled_count() > most_unrivaled {
+        most_unrivaled = puzzle.unrivaled_count()
+        best = puzzle
+      }
+    }
+
+    if most_unrivaled == gallery.pictures.size { break }
+  }
+
+  best
+}
+
+// Counts the challenges that have as few answers as their pictures allow.
+fn Puzzle.unrivaled_count(self) -> Int {
+  @challenges.count(made => made.uniqueness is :unique | :symmetric)
+}
+
+fn attempt(gallery: Gallery, settings: Settings, deepest: Depth, number: Size) -> Puzzle? {
+  var rng = random.stream(settings.seed, number * max_depth + deepest)
+  depths = rising_depths(gallery.pictures.size, deepest)
+  sketch = anneal.anneal(gallery, settings.cards, depths, settings.passes, edit rng)
+  if sketch.faults() > 0 { return none }
+
+  deck = rivals.finish(sketch, settings.changes, edit rng)
+  var challenges = List<Challenge>()
+  for i, picture in gallery.pictures {
+    challenges.push(Challenge.new(deck, gallery.size, picture, sketch.goals[i].plan))
+  }
+
+  challenges.sort_by(made => made.answer.size)
+  Puzzle { size: gallery.size, deck, challenges }
+}
+
+// Spreads the pictures evenly from two cards up to `deepest`, which the last always gets.
+fn rising_depths(count: Size, deepest: Depth) -> List<Depth> {
+  List.filled_by(count, i => deepest - (count - 1 - i) * (deepest - 1) / count)
+}

@@ -1,0 +1,54 @@
+import ./model { Few }
+import ./pictures
+
+fn quick(cards: CardCount, seed: Int = 1) -> Settings {
+  Settings { cards, seed, attempts: 3, passes: 30, changes: 500 }
+}
+
+expect rising_depths(8, 5) == [2, 2, 3, 3, 4, 4, 5, 5]
+expect rising_depths(1, 4) == [4]
+expect rising_depths(3, 2) == [2, 2, 2]
+
+test "at every size, the answers and their marks agree with trying every stack" {
+  set_time_limit(120s)
+  size = Grid { width: each(2..=8), height: each(2..=8) }
+  gallery = model.noise(size, 2, size.area())
+  puzzle = design(gallery, quick(3)) else panic("no deck was found")
+  expect puzzle.deck.size == 3 and puzzle.challenges.size == 2
+  for picture in gallery.pictures {
+    made = puzzle.challenges.first_where(one => one.picture == picture) else panic("it's lost")
+    answers = model.answers(puzzle.deck, picture.paint)
+    expect answers.has(made.answer)
+    expect made.uniqueness == if answers.size == 1 { :unique } else { :several }
+  }
+}
+
+test "a roomy deck has a unique challenge of every grade" {
+  puzzle = design(model.noise(Grid { width: 6, height: 6 }, 4, 0), quick(5)) else panic("no deck")
+  expect puzzle.challenges.map(made => made.grade()) == [:easy, :medium, :hard, :expert]
+  expect puzzle.challenges.all(made => made.uniqueness is :unique)
+}
+
+test "five plain colors need more cells than two cards have" {
+  gallery = pictures.parse("r:\nRR\nRR\no:\nOO\nOO\ny:\nYY\nYY\ng:\nGG\nGG\nb:\nBB\nBB")
+  expect design(gallery, quick(2)) is none
+}
+
+test "the seed decides the deck" {
+  gallery = model.noise(Grid { width: 4, height: 4 }, 2, 0)
+  expect design(gallery, quick(3, 7))?.deck == design(gallery, quick(3, 7))?.deck
+  expect design(gallery, quick(3, 7))?.deck != design(gallery, quick(3, 8))?.deck
+}
+
+test "small pictures that look alike are left with no rivals" {
+  gallery = pictures.parse("corner:\nRRR\nR..\nR..\ncross:\n.R.\nRRR\n.R.")
+  puzzle = design(gallery, Settings { cards: 3, attempts: 8, passes: 40 }) else panic("no deck")
+  [corner, cross] = puzzle.challenges else panic("there are two pictures")
+  expect model.answers(puzzle.deck, corner.picture.paint).keys() == [corner.answer]
+
+  // The cross looks the same from all four sides, so its whole stack can be turned.
+  turns = [0, 1, 2, 3].map(quarters => stack.turned(cross.answer, quarters))
+  expect model.answers(puzzle.deck, cross.picture.paint) == Set.of(turns)
+  expect corner.uniqueness == :unique and cross.uniqueness == :symmetric
+  expect cross.grade() == :medium
+}

@@ -1,0 +1,124 @@
+// Finishes a draft. It paints the cells that no answer shows, and gets rid of rivals, which are the
+// stacks other than the planned one that show a picture. The solver finds a rival, one of that
+// stack's cards is changed, and the solver's new count decides whether the change is kept.
+import random { Rng }
+import ./anneal { Cutter }
+import ./card { Card }
+import ./draft { Draft }
+import ./grid { Cell }
+import ./paint { Color, Paint }
+import ./solver { Fit, Limits }
+import ./stack { CardIndex, Layer, Stack }
+
+// These searches only steer the changes. A challenge is judged by a much longer one.
+const quick_look = Limits { stacks: 64, steps: 500 }
+
+// Returns a deck on which each of the draft's plans shows its picture. Some rivals may be left.
+pub fn finish(take sketch: Draft, max_changes: Size, edit rng: Rng) -> List<Card> {
+  require sketch.faults() == 0
+
+  var bench = Bench.new(sketch, edit rng), rivals = bench.rivals()
+  var best = bench.deck(), fewest = rivals.size
+  for _ in 0..max_changes {
+    rival = rng.choice(rivals) else break
+    layer = rival[rng.below(rival.size)]
+    size = bench.sketch.size
+    cell = grid.cell_at(rng.below(size.height), rng.below(size.width))
+    change: Change = if rng.chance(0.5) { :toggle } else { :repaint(Color.all[rng.below(8)]) }
+    undo = bench.apply(layer, cell, change) else continue
+    remaining = bench.rivals()
+    if not is_worth_keeping(rivals.size, remaining.size, edit rng) {
+      _ = bench.apply(layer, cell, undo) else panic("a change couldn't be undone")
+      continue
+    }
+
+    rivals = remaining
+    if rivals.size < fewest { (best, fewest) = (bench.deck(), rivals.size) }
+  }
+
+  best
+}
+
+// A change for the worse is sometimes kept, since small pictures often need two changes together.
+fn is_worth_keeping(rivals_before: Size, rivals_after: Size, edit rng: Rng) -> Bool {
+  rivals_after <= rivals_before or rng.chance((F64(rivals_before) / F64(rivals_after)).powi(4))
+}
+
+type Change = toggle | repaint(Color)
+
+type Bench {
+  sketch: Draft,
+  decoys: List<[Paint; 2]>,    // what each card's front and back have where no answer needs them
+  fits: List<List<Fit>> = [],  // by picture, and then by card
+}
+
+// Decoys start as parts of real pictures, so that a visitor can't tell which cells matter.
+fn Bench.new(take sketch: Draft, edit rng: Rng) -> Bench {
+  decoys = sketch.solids.map(_ => [any_picture(sketch, edit rng), any_picture(sketch, edit rng)])
+  var bench = Bench { sketch, decoys }
+  deck = bench.deck()
+  bench.fits = bench.sketch.goals.map(goal => deck.map(piece => Fit.new(piece, goal.picture)))
+  bench
+}
+
+fn any_picture(sketch: Draft, edit rng: Rng) -> Paint {
+  loop {
+    pose = rng.below(8)
+    if sketch.size.allows(pose) {
+      return sketch.goals[rng.below(sketch.goals.size)].picture.placed(sketch.size, pose)
+    }
+  }
+}
+
+fn Bench.deck(self) -> List<Card> { List.filled_by(@decoys.size, index => @painted_card(index)) }
+
+fn Bench.painted_card(self, index: CardIndex) -> Card {
+  (front, claimed_front) = @sketch.face(index, false)
+  (back, claimed_back) = @sketch.face(index, true)
+  Card {
+    size: @sketch.size,
+    solid: @sketch.solids[index],
+    front: front.over(@decoys[index][0], claimed_front),
+    back: back.over(@decoys[index][1], claimed_back),
+  }
+}
+
+// Changes a cell of the layer's card, and returns the change that undoes that. If it would spoil
+// the card or an answer, it does nothing and returns none.
+fn Bench.apply(edit self, layer: Layer, cell: Cell, change: Change) -> Change? {
+  var undo = change
+  match change {
+    :toggle => {
+      @sketch.toggle(layer.card, cell)
+      if @sketch.faults() > 0 or not Cutter.new(@sketch.size).allows(@sketch.solids[layer.card]) {
+        @sketch.toggle(layer.card, cell)
+        return none
+      }
+    }
+    :repaint(color) => {
+      edit decoy = @decoys[layer.card][Int(grid.is_flipped(layer.pose))]
+      undo = :repaint(decoy.color(cell))
+      decoy.set(cell, color)
+    }
+  }
+
+  piece = @painted_card(layer.card)
+  for i, goal in @sketch.goals { @fits[i][layer.card] = Fit.new(piece, goal.picture) }
+  undo
+}
+
+fn Bench.rivals(self) -> List<Stack> {
+  var found = List<Stack>()
+  for i, goal in @sketch.goals {
+    for layers in solver.solve(@sketch.size, @fits[i], quick_look).stacks {
+      if not is_turn_of(layers, goal.plan) { found.push(layers) }
+    }
+  }
+
+  found
+}
+
+// If a picture looks the same when it's turned, so does its stack, and no change can prevent that.
+fn is_turn_of(layers: Stack, plan: Stack) -> Bool {
+  [0, 1, 2, 3].any(quarters => stack.turned(plan, quarters) == layers)
+}

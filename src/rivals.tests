@@ -1,0 +1,17 @@
+import ./model
+import ./pictures
+
+// These pictures are small and alike, so one attempt can get stuck. The designer makes several, and
+// its tests expect it to get rid of every rival here.
+test "it cuts down the rivals of small pictures that look alike, and keeps their answers" {
+  gallery = pictures.parse("corner:\nRRR\nR..\nR..\ncross:\n.R.\nRRR\n.R.")
+  var rng = random.new(each(1..=4))
+  sketch = anneal.anneal(gallery, 3, [2, 3], 40, edit rng)
+
+  var same_rng = copy rng
+  untouched = finish(sketch, 0, edit same_rng)
+  deck = finish(sketch, 2000, edit rng)
+  expect sketch.goals.all(goal => model.answers(deck, goal.picture).has(goal.plan))
+  expect sketch.goals.sum(goal => model.answers(deck, goal.picture).size)
+    < sketch.goals.sum(goal => model.answers(untouched, goal.picture).size)
+}
