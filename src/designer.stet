@@ -6,7 +6,8 @@ import ./card { Card }
 import ./challenge { Challenge }
 import ./draft { Depth, max_depth }
 import ./grid { Grid }
-import ./pictures { Gallery }
+import ./paint { Paint }
+import ./pictures { Gallery, Picture }
 import ./rivals
 import ./stack { CardCount }
 
@@ -50,18 +51,43 @@ fn Puzzle.unrivaled_count(self) -> Int {
 
 fn attempt(gallery: Gallery, settings: Settings, deepest: Depth, number: Size) -> Puzzle? {
   var rng = random.stream(settings.seed, number * max_depth + deepest)
-  depths = rising_depths(gallery.pictures.size, deepest)
-  sketch = anneal.anneal(gallery, settings.cards, depths, settings.passes, edit rng)
+  (originals, sources) = merge_turned_copies(gallery)
+  depths = rising_depths(originals.pictures.size, deepest)
+  sketch = anneal.anneal(originals, settings.cards, depths, settings.passes, edit rng)
   if sketch.faults() > 0 { return none }
 
   deck = rivals.finish(sketch, settings.changes, edit rng)
   var challenges = List<Challenge>()
   for i, picture in gallery.pictures {
-    challenges.push(Challenge.new(deck, gallery.size, picture, sketch.goals[i].plan))
+    plan = stack.turned(sketch.goals[sources[i].original].plan, sources[i].quarters)
+    challenges.push(Challenge.new(deck, gallery.size, picture, plan))
   }
 
   challenges.sort_by(made => made.answer.size)
   Puzzle { size: gallery.size, deck, challenges }
+}
+
+type Source { original: Size, quarters: Size }
+
+// If one picture is another one turned, as with arrows, each one's stack would be a rival for the
+// other. So they share a plan. Returns the pictures that need a plan, and each picture's source.
+fn merge_turned_copies(gallery: Gallery) -> (Gallery, List<Source>) {
+  var originals = List<Picture>(), known = Map<Paint, Source>(), sources = List<Source>()
+  for picture in gallery.pictures {
+    if not known.has(picture.paint) {
+      for quarters in reverse 0..4 {
+        if not gallery.size.allows(quarters) { continue }
+        turned = picture.paint.placed(gallery.size, quarters)
+        known[turned] = Source { original: originals.size, quarters }
+      }
+
+      originals.push(picture)
+    }
+
+    sources.push(known.get(picture.paint) else panic("a picture has no source"))
+  }
+
+  (Gallery { size: gallery.size, pictures: originals }, sources)
 }
 
 // Spreads the pictures evenly from two cards up to `deepest`, which the last always gets.

@@ -52,3 +52,12 @@ test "small pictures that look alike are left with no rivals" {
   expect corner.uniqueness == :unique and cross.uniqueness == :symmetric
   expect cross.grade() == :medium
 }
+
+test "pictures that are turns of one another share a stack, and each is unique" {
+  gallery = pictures.parse("up:\n.R.\nGGG\n.B.\nright:\n.G.\nBGR\n.G.\nup again:\n.R.\nGGG\n.B.")
+  puzzle = design(gallery, Settings { cards: 3, attempts: 8, passes: 40 }) else panic("no deck")
+  [up, right, again] = puzzle.challenges else panic("there are three pictures")
+  expect right.answer == stack.turned(up.answer, 1) and again.answer == up.answer
+  expect puzzle.challenges.all(made => made.uniqueness is :unique)
+  expect up.answer.size == 3
+}
