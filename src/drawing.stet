@@ -1,0 +1,86 @@
+// Draws cards and pictures as SVG. Lengths are in millimeters.
+import markup
+import ./card { Card, View }
+import ./grid { Cells, Grid, Pose }
+import ./stack { CardIndex, Layer }
+
+// With these, a card's two faces fit side by side on A4 or US Letter.
+const frame = 8
+const longest_side = 72
+
+// Draws a card to cut out. Its back is beside its front, as it looks once the card is flipped, so
+// folding between them brings each window onto itself.
+pub fn cutout(piece: Card, index: CardIndex) -> Html {
+  (width, height) = face_size(piece.size)
+  """
+    <svg class="cutout" width="{2 * width + 2}mm" height="{height + 2}mm" viewBox="-1 -1 {2 * width + 2} {height + 2}">
+    <g class="front">{face(piece, index, 0)}</g>
+    <g class="back" transform="translate({width} 0)">{face(piece, index, 4)}</g>
+    <path class="fold" d="M{width} 0v{height}" stroke="#000" stroke-width="0.3" stroke-dasharray="2 2"/>
+    <rect width="{2 * width}" height="{height}" fill="none" stroke="#000" stroke-width="0.3"/>
+    </svg>
+
+    """
+}
+
+// Draws a small copy of some cells, with no frame. The hidden ones are faded.
+pub fn thumbnail(size: Grid, view: View, hidden: Cells) -> Html {
+  (width, height) = (cell_side(size) * size.width, cell_side(size) * size.height)
+  """
+    <svg viewBox="-1 -1 {width + 2} {height + 2}">
+    {cells(size, view, hidden, 0)}<rect width="{width}" height="{height}" fill="none" stroke="#000" stroke-width="0.6"/>
+    </svg>
+    """
+}
+
+fn cell_side(size: Grid) -> Int { longest_side / max(size.width, size.height) }
+
+fn face_size(size: Grid) -> (Int, Int) {
+  (cell_side(size) * size.width + 2 * frame, cell_side(size) * size.height + 2 * frame)
+}
+
+fn face(piece: Card, index: CardIndex, unturned: Pose) -> Html {
+  (width, height) = face_size(piece.size)
+  (center_x, center_y) = (F64(width) / 2.0, F64(height) / 2.0)
+  var labels = List<Html>()
+  for quarters in 0..4 {
+    layer = Layer { card: index, pose: grid.turned(unturned, quarters) }
+    if not piece.size.allows(layer.pose) { continue }
+
+    // It's drawn turned back, so that turning the card clockwise brings it upright at the top.
+    labels.push("""
+      <text x="{center_x}" y="5.5" font-size="4.5" text-anchor="middle" transform="rotate({-90 * quarters} {center_x} {center_y})">{layer.label()}</text>
+
+      """)
+  }
+
+  """
+    <rect width="{width}" height="{height}" fill="#d9d4c7"/>
+    {cells(piece.size, piece.view(unturned), 0, frame)}{labels}
+    """
+}
+
+// A window is gray and crossed out, so that it can't be taken for a white cell.
+fn cells(size: Grid, view: View, faded: Cells, margin: Int) -> List<Html> {
+  side = cell_side(size)
+  var shapes = List<Html>()
+  grid.each_bit(size.cells(), cell => {
+    (x, y) = (margin + side * (cell % 8), margin + side * (cell / 8))
+    is_solid = grid.has(view.solid, cell)
+    color = view.paint.color(cell)
+    (kind, ink) = if is_solid { ("cell", color.ink) } else { ("window", "#eeeeee") }
+    opacity = if grid.has(faded, cell) { 0.25 } else { 1.0 }
+    shapes.push("""
+      <rect class="{kind}" x="{x}" y="{y}" width="{side}" height="{side}" fill="{ink}" fill-opacity="{opacity}" stroke="#777" stroke-width="0.15"/>
+
+      """)
+    if not is_solid {
+      shapes.push("""
+        <path d="M{x} {y}l{side} {side}m0 {-side}l{-side} {side}" stroke="#777" stroke-width="0.25"/>
+
+        """)
+    }
+  })
+
+  shapes
+}

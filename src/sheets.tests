@@ -1,0 +1,25 @@
+import ./model { small_card, small_paint, two_by_two }
+import ./pictures { Picture }
+import ./stack { Layer }
+
+fn printed(name: Str) -> Text {
+  deck = [small_card("RG  ", "KK  "), small_card("YYB.", "PPPP")]
+  picture = Picture { name, paint: small_paint("KKB.") }
+  made = Challenge.new(deck, two_by_two, picture, [
+    Layer { card: 0, pose: 4 },
+    Layer { card: 1, pose: 0 },
+  ])
+  document(Puzzle { size: two_by_two, deck: copy deck[..], challenges: [made] }).into_text()
+}
+
+test "the pages have each card, the grade, the mark and the answer" {
+  text = printed("Night")
+  expect text.count(`class="cutout"`) == 2 and text.count("</text>") == 16
+  expect text.contains("<p>★ easy, 2 cards</p>\n<p class=\"mark\">unique</p>")
+  expect text.contains("<figcaption>A5</figcaption></figure> on ")
+  expect text.contains("<figcaption>B1</figcaption></figure> = ")
+}
+
+test "a name can't add markup" {
+  expect printed("<b>&").count("<h2>1. &lt;b&gt;&amp;</h2>") == 2
+}
