@@ -20,6 +20,10 @@ pub data Settings {
   changes: Size = 10_000,  // to get rid of a deck's rivals
 }
 
+pub fn Settings.lengthened(self, times: Size) -> Settings {
+  Settings { ..self, passes: @passes * times, changes: @changes * times }
+}
+
 // The challenges are in order, from the easiest.
 pub data Puzzle { size: Grid, deck: List<Card>, challenges: List<Challenge> }
 
@@ -42,6 +46,12 @@ pub fn design(gallery: Gallery, settings: Settings) -> Puzzle? {
   }
 
   best
+}
+
+// Returns the cards that no printed answer uses, which can only mislead.
+pub fn Puzzle.spare_cards(self) -> List<Int> {
+  used = Set.of(@challenges.flat_map(made => made.answer.map(layer => Int(layer.card))))
+  List.filled_by(@deck.size, index => index).filter(index => not used.has(index))
 }
 
 // Counts the challenges that have as few answers as their pictures allow.
