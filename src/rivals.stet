@@ -18,7 +18,7 @@ pub fn finish(take sketch: Draft, max_changes: Size, edit rng: Rng) -> List<Card
   require sketch.faults() == 0
 
   var bench = Bench.new(sketch, edit rng), rivals = bench.rivals()
-  var best = bench.deck(), fewest = rivals.size
+  var best = bench.deck, fewest = rivals.size
   for _ in 0..max_changes {
     rival = rng.choice(rivals) else break
     layer = rival[rng.below(rival.size)]
@@ -33,7 +33,7 @@ pub fn finish(take sketch: Draft, max_changes: Size, edit rng: Rng) -> List<Card
     }
 
     rivals = remaining
-    if rivals.size < fewest { (best, fewest) = (bench.deck(), rivals.size) }
+    if rivals.size < fewest { (best, fewest) = (bench.deck, rivals.size) }
   }
 
   best
@@ -48,7 +48,8 @@ type Change = toggle | repaint(Color)
 
 type Bench {
   sketch: Draft,
-  decoys: List<[Paint; 2]>,    // what each card's front and back have where no answer needs them
+  decoys: List<[Paint; 2]>,  // what each card's front and back have where no answer needs them
+  deck: List<Card> = [],
   fits: List<List<Fit>> = [],  // by picture, and then by card
 }
 
@@ -56,8 +57,8 @@ type Bench {
 fn Bench.new(take sketch: Draft, edit rng: Rng) -> Bench {
   decoys = sketch.solids.map(_ => [any_picture(sketch, edit rng), any_picture(sketch, edit rng)])
   var bench = Bench { sketch, decoys }
-  deck = bench.deck()
-  bench.fits = bench.sketch.goals.map(goal => deck.map(piece => Fit.new(piece, goal.picture)))
+  bench.deck = List.filled_by(bench.decoys.size, index => bench.painted_card(index))
+  bench.fits = bench.sketch.goals.map(goal => bench.deck.map(piece => Fit.new(piece, goal.picture)))
   bench
 }
 
@@ -69,8 +70,6 @@ fn any_picture(sketch: Draft, edit rng: Rng) -> Paint {
     }
   }
 }
-
-fn Bench.deck(self) -> List<Card> { List.filled_by(@decoys.size, index => @painted_card(index)) }
 
 fn Bench.painted_card(self, index: CardIndex) -> Card {
   (front, claimed_front) = @sketch.face(index, false)
@@ -102,9 +101,18 @@ fn Bench.apply(edit self, layer: Layer, cell: Cell, change: Change) -> Change? {
     }
   }
 
-  piece = @painted_card(layer.card)
-  for i, goal in @sketch.goals { @fits[i][layer.card] = Fit.new(piece, goal.picture) }
+  @refresh()
   undo
+}
+
+// A window decides which cells are needed on the cards under it, so any card may have changed.
+fn Bench.refresh(edit self) {
+  for index in 0..@deck.size {
+    piece = @painted_card(index)
+    if piece == @deck[index] { continue }
+    @deck[index] = piece
+    for i, goal in @sketch.goals { @fits[i][index] = Fit.new(piece, goal.picture) }
+  }
 }
 
 fn Bench.rivals(self) -> List<Stack> {
