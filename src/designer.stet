@@ -15,7 +15,7 @@ import ./stack { CardCount }
 pub data Settings {
   cards: CardCount,
   seed: Int = 1,
-  attempts: Size = 16,     // decks to try for each depth
+  attempts: Size = 32,     // decks to try for each depth
   passes: Size = 300,      // of annealing, for each deck
   changes: Size = 10_000,  // to get rid of a deck's rivals
 }

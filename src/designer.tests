@@ -61,3 +61,13 @@ test "pictures that are turns of one another share a stack, and each is unique" 
   expect puzzle.challenges.all(made => made.uniqueness is :unique)
   expect up.answer.size == 3
 }
+
+const museum: Str = embed "../demo/museum.txt"
+
+test "more cards than the pictures need don't make the stacks shallow" {
+  set_time_limit(120s)
+  settings = Settings { cards: 12, attempts: 3, passes: 60 }
+  puzzle = design(pictures.parse(museum), settings) else panic("no deck")
+  expect puzzle.challenges.map(made => made.answer.size) == [2, 2, 3, 3, 4, 4, 5, 5]
+  expect puzzle.challenges.all(made => made.uniqueness is :unique)
+}

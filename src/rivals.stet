@@ -7,11 +7,14 @@ import ./card { Card }
 import ./draft { Draft }
 import ./grid { Cell }
 import ./paint { Color, Paint }
-import ./solver { Fit, Limits }
+import ./solver { Fit }
 import ./stack { CardIndex, Layer, Stack }
 
 // These searches only steer the changes. A challenge is judged by a much longer one.
-const quick_look = Limits { stacks: 64, steps: 500 }
+const quick_steps = 100
+
+// A change that adds a rival is sometimes kept, since it may take two changes to remove one.
+const setback_chance = 0.1
 
 // Returns a deck on which each of the draft's plans shows its picture. Some rivals may be left.
 pub fn finish(take sketch: Draft, max_changes: Size, edit rng: Rng) -> List<Card> {
@@ -24,10 +27,11 @@ pub fn finish(take sketch: Draft, max_changes: Size, edit rng: Rng) -> List<Card
     layer = rival[rng.below(rival.size)]
     size = bench.sketch.size
     cell = grid.cell_at(rng.below(size.height), rng.below(size.width))
-    change: Change = if rng.chance(0.5) { :toggle } else { :repaint(Color.all[rng.below(8)]) }
+    change: Change = if rng.chance(0.75) { :toggle } else { :repaint(Color.all[rng.below(8)]) }
     undo = bench.apply(layer, cell, change) else continue
     remaining = bench.rivals()
-    if not is_worth_keeping(rivals.size, remaining.size, edit rng) {
+    added = remaining.size - rivals.size
+    if added > 0 and not rng.chance(setback_chance.powi(added)) {
       _ = bench.apply(layer, cell, undo) else panic("a change couldn't be undone")
       continue
     }
@@ -37,11 +41,6 @@ pub fn finish(take sketch: Draft, max_changes: Size, edit rng: Rng) -> List<Card
   }
 
   best
-}
-
-// A change for the worse is sometimes kept, since small pictures often need two changes together.
-fn is_worth_keeping(rivals_before: Size, rivals_after: Size, edit rng: Rng) -> Bool {
-  rivals_after <= rivals_before or rng.chance((F64(rivals_before) / F64(rivals_after)).powi(4))
 }
 
 type Change = toggle | repaint(Color)
@@ -118,7 +117,7 @@ fn Bench.refresh(edit self) {
 fn Bench.rivals(self) -> List<Stack> {
   var found = List<Stack>()
   for i, goal in @sketch.goals {
-    for layers in solver.solve(@sketch.size, @fits[i], quick_look).stacks {
+    for layers in solver.departures(@sketch.size, @fits[i], goal.plan, quick_steps) {
       if not is_turn_of(layers, goal.plan) { found.push(layers) }
     }
   }

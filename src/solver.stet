@@ -57,6 +57,30 @@ pub fn solve(size: Grid, fits: [Fit], limits: Limits) -> Findings {
   search.findings
 }
 
+// Returns stacks other than the plan that show the picture: one for each way of first leaving the
+// plan, if it's found within `steps`. Those are few even when the stacks are countless, as they are
+// if several spare cards fit in any order.
+pub simd fn departures(size: Grid, fits: [Fit], plan: [Layer], steps: Int) -> List<Stack> {
+  require fits.size <= max_cards
+
+  var search = Search { fits, limits: Limits { stacks: 1, steps } }, found = List<Stack>()
+  var open = size.cells(), unused = (u64(1) << fits.size) - 1
+  for planned in plan {
+    each_layer_under(fits, open, unused, layer => {
+      if layer == planned { return }
+      search.findings = Findings {}
+      search.lay(layer, open, unused)
+      if search.findings.stacks.pop() is some(layers) { found.push(layers) }
+    })
+
+    search.laid.push(planned)
+    open &= ~fits[planned.card].solid[planned.pose]
+    unused &= ~grid.only(planned.card)
+  }
+
+  found
+}
+
 type Search { fits: [Fit], limits: Limits, laid: Stack = [], findings: Findings = Findings {} }
 
 // Tries every way to cover the open cells with the cards that have a bit in `unused`.
@@ -78,12 +102,18 @@ simd fn Search.extend(edit self, open: Cells, unused: u64) {
 
   @findings.steps += 1
   fits = @fits
+  each_layer_under(fits, open, unused, layer => @lay(layer, open, unused))
+}
+
+inline fn Search.lay(edit self, layer: Layer, open: Cells, unused: u64) {
+  @laid.push(layer)
+  @extend(open & ~@fits[layer.card].solid[layer.pose], unused & ~grid.only(layer.card))
+  _ = @laid.pop()
+}
+
+inline fn each_layer_under(fits: [Fit], open: Cells, unused: u64, visit: fn(Layer)) {
   grid.each_bit(unused, index => {
-    grid.each_bit(fits[index].poses_under(open), pose => {
-      @laid.push(Layer { card: index, pose })
-      @extend(open & ~fits[index].solid[pose], unused & ~grid.only(index))
-      _ = @laid.pop()
-    })
+    grid.each_bit(fits[index].poses_under(open), pose => visit(Layer { card: index, pose }))
   })
 }
 

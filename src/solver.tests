@@ -56,3 +56,12 @@ test "a near miss is the stack that's wrong in only one cell" (seed: Int) {
   layers = near_miss(model.two_by_two, fits, 2, 1, edit rng)
   expect layers.map(layer => layer.label()) == ["B1", "A1"]
 }
+
+test "a plan has departures just when there's another answer" (world: SmallWorld) {
+  (deck, picture) = world.deal()
+  all = solve_deck(deck, picture, generous).stacks
+  plan = all.last() else return
+  others = departures(deck[0].size, deck.map(piece => Fit.new(piece, picture)), plan, 1000)
+  expect others.is_empty() == (all.size == 1)
+  expect others.all(layers => all.has(layers) and layers != plan)
+}
