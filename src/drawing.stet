@@ -23,7 +23,7 @@ pub fn cutout(piece: Card, index: CardIndex) -> Html {
     """
 }
 
-// Draws a small copy of some cells, with no frame. The hidden ones are faded.
+// Draws a small copy of some cells, with no frame. The hidden ones are shaded.
 pub fn thumbnail(size: Grid, view: View, hidden: Cells) -> Html {
   (width, height) = (cell_side(size) * size.width, cell_side(size) * size.height)
   """
@@ -61,7 +61,7 @@ fn face(piece: Card, index: CardIndex, unturned: Pose) -> Html {
 }
 
 // A window is gray and crossed out, so that it can't be taken for a white cell.
-fn cells(size: Grid, view: View, faded: Cells, margin: Int) -> List<Html> {
+fn cells(size: Grid, view: View, hidden: Cells, margin: Int) -> List<Html> {
   side = cell_side(size)
   var shapes = List<Html>()
   grid.each_bit(size.cells(), cell => {
@@ -69,11 +69,17 @@ fn cells(size: Grid, view: View, faded: Cells, margin: Int) -> List<Html> {
     is_solid = grid.has(view.solid, cell)
     color = view.paint.color(cell)
     (kind, ink) = if is_solid { ("cell", color.ink) } else { ("window", "#eeeeee") }
-    opacity = if grid.has(faded, cell) { 0.25 } else { 1.0 }
     shapes.push("""
-      <rect class="{kind}" x="{x}" y="{y}" width="{side}" height="{side}" fill="{ink}" fill-opacity="{opacity}" stroke="#777" stroke-width="0.15"/>
+      <rect class="{kind}" x="{x}" y="{y}" width="{side}" height="{side}" fill="{ink}" stroke="#777" stroke-width="0.15"/>
 
       """)
+    if grid.has(hidden, cell) {
+      shapes.push("""
+        <rect x="{x}" y="{y}" width="{side}" height="{side}" fill="#aaaaaa" fill-opacity="0.8"/>
+
+        """)
+    }
+
     if not is_solid {
       shapes.push("""
         <path d="M{x} {y}l{side} {side}m0 {-side}l{-side} {side}" stroke="#777" stroke-width="0.25"/>

@@ -34,7 +34,7 @@ pub fn document(puzzle: Puzzle) -> Html {
     <section>
     <h1>Answers</h1>
     <p>The top card comes first. Lay each card so that its label is upright on the top edge. The
-    faded squares are hidden by nearer cards.</p>
+    shaded squares are hidden by nearer cards.</p>
     {answers}</section>
 
     """

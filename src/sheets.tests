@@ -23,3 +23,5 @@ test "the pages have each card, the grade, the mark and the answer" {
 test "a name can't add markup" {
   expect printed("<b>&").count("<h2>1. &lt;b&gt;&amp;</h2>") == 2
 }
+
+test "the two hidden squares are shaded" { expect printed("Night").count("fill-opacity") == 2 }
