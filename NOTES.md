@@ -4,6 +4,8 @@
 - **How small is a small picture?** Taken as 2 to 8 cells each way, in eight colors, so that a bit plane is one 64-bit word.
 - **May a card have a frame?** Taken as yes. Every card has an uncut frame around its cells, which lines the stack up and carries the labels. A card is in one piece if each of its solid cells is joined to that frame, edge to edge. A corner doesn't hold.
 - **When are two stacks the same?** Taken strictly: only if, without their completely hidden cards, they have the same cards in the same order, each lying the same way. Swapping two cards that don't overlap makes another stack, and so does turning a symmetrical card.
+- **Is a picture that looks the same when turned ever unique?** Taken as no, since its whole stack can be turned. It gets a mark of its own.
+- **How many cards may a deck have?** Taken as 2 to 26, since one card is no stack, and each is named by a letter.
 - **May the table show through?** Taken as no. Every cell of a picture comes from a card, even a white one.
 
 ## Rules that must always hold
@@ -12,3 +14,14 @@
 3. If a challenge is marked unique, no other stack shows its picture, apart from cards that are completely hidden.
 4. No card falls into pieces when I cut out its windows.
 5. The cards that I print, fold and cut are the ones that the answers were worked out for.
+
+## Other rules
+- A deck shows all of the pictures, or nothing is written. No picture is left out or altered.
+- Unique answers come before hard ones. The designer settles for shorter stacks if that leaves fewer challenges with other answers.
+- In a stack that the designer plans, each card shows at least half of an even split of the picture. A shorter answer that turns up by chance needn't, and is printed in its place.
+- At least an eighth of each card is windows, and at least a quarter is solid.
+- The deck has exactly as many cards as were asked for. Any that no printed answer uses are named under the list of challenges.
+- An oblong card can be flipped and given a half turn, but not a quarter turn.
+- Pictures that are the same apart from a turn share one stack, and so one grade.
+- Challenges are numbered from the fewest cards to the most, and otherwise in the order of the file.
+- Two pictures can't have the same name, and the output can't be the file of pictures.
