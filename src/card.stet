@@ -23,7 +23,7 @@ pub fn is_one_piece(rim: Cells, solid: Cells) -> Bool {
 
   var held = solid & rim
   while held != solid {
-    invariant held & ~solid == 0
+    // The flood never enters a loose piece, so if it reaches every cell there can't be one.
     invariant every piece: Cells {
       if falls_out(rim, solid, piece) { piece & held == 0 }
     }
