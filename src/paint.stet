@@ -1,5 +1,4 @@
 // The colors of a grid's cells, as bit planes.
-import arrays
 import ./grid { Cell, Cells, Grid, Pose }
 
 pub table Color | letter: u8 | ink: Str {
@@ -44,7 +43,9 @@ pub fn Paint.over(self, beneath: Paint, cells: Cells) -> Paint {
 }
 
 pub fn Paint.placed(self, size: Grid, pose: Pose) -> Paint {
-  Paint { planes: arrays.map(@planes, plane => size.place(plane, pose)) }
+  var moved = Paint {}
+  for k in 0..3 { moved.planes[k] = size.place(@planes[k], pose) }
+  moved
 }
 
 // Returns each number of quarter turns, from 0 to 3, after which this looks like the other.
