@@ -1,5 +1,6 @@
 import ./model { Few }
 import ./pictures
+import ./plain/designer as plain
 
 fn quick(cards: CardCount, seed: Int = 1) -> Settings {
   Settings { cards, seed, attempts: 3, passes: 30, changes: 500 }
@@ -70,4 +71,23 @@ test "more cards than the pictures need don't make the stacks shallow" {
   puzzle = design(pictures.parse(museum), settings) else panic("no deck")
   expect puzzle.challenges.map(made => made.answer.size) == [2, 2, 3, 3, 4, 4, 5, 5]
   expect puzzle.challenges.all(made => made.uniqueness is :unique)
+}
+
+type Several = Int where 1 <= it <= 6
+
+test "any request gives the plain version's puzzle" (
+  size: Grid,
+  count: Several,
+  spare_cards: Several,
+  seed: Int,
+) {
+  gallery = model.icons(size, count, seed)
+  settings = Settings { cards: 1 + spare_cards, seed, attempts: 2, passes: 4, changes: 60 }
+  expect design(gallery, settings) == plain.design(gallery, settings)
+}
+
+test "the demo gives the plain version's puzzle" {
+  set_time_limit(120s)
+  gallery = pictures.parse(museum)
+  expect design(gallery, quick(7)) is some(puzzle) and plain.design(gallery, quick(7)) == puzzle
 }

@@ -139,3 +139,34 @@ pub fn small_card(front: Str, back: Str) -> Card {
 
   Card { size: two_by_two, solid, front: small_paint(front), back: small_paint(back) }
 }
+
+// Icons are blocks of a few colors on a plain background. They have much in common, so their stacks
+// share faces, tie in their votes and have many rivals.
+pub fn icons(size: Grid, count: Size, seed: Int) -> Gallery {
+  var rng = random.new(seed)
+  made = List.filled_by(count, i => Picture { name: "icon {i}", paint: icon(size, edit rng) })
+  Gallery { size, pictures: made }
+}
+
+fn icon(size: Grid, edit rng: Rng) -> Paint {
+  background: Color = if rng.chance(0.75) { :white } else { :blue }
+  palette = rng.sample(Color.all, 3)
+  var rows = List.filled(size.height, List.filled(size.width, background))
+  for _ in 0..rng.between(4, 7) {
+    (top, left) = (rng.below(size.height), rng.below(size.width))
+    (bottom, right) = (rng.between(top + 1, size.height), rng.between(left + 1, size.width))
+    color = palette[rng.below(3)]
+    for row in top..bottom { rows[row][left..right].fill(color) }
+  }
+
+  is_mirrored = rng.chance(0.4)
+  var painted = Paint {}
+  for row, colors in rows {
+    for column in 0..size.width {
+      source = if is_mirrored { min(column, size.width - 1 - column) } else { column }
+      painted.set(8 * row + column, colors[source])
+    }
+  }
+
+  painted
+}

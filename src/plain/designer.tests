@@ -1,0 +1,85 @@
+// The plain version, as it was before tuning. Tests compare the program with it, seed for seed.
+//
+// Designs a puzzle: makes many decks on all cores, and keeps the best.
+import parallel
+import random
+import ./anneal
+import ../designer { Puzzle, Settings }
+import ../challenge { Challenge }
+import ./draft { Depth, max_depth }
+import ../paint { Paint }
+import ../pictures { Gallery, Picture }
+import ./rivals
+import ../stack
+
+// Tries deep stacks first, and shallower ones only while some challenge has rivals. Returns none
+// if no attempt could show every picture.
+pub fn design(gallery: Gallery, settings: Settings) -> Puzzle? {
+  var best: Puzzle? = none, most_unrivaled = -1
+  for deepest in reverse 2..min(max_depth, settings.cards) + 1 {
+    made =
+      parallel.filled_by(settings.attempts, number => attempt(gallery, settings, deepest, number))
+    for outcome in take made {
+      puzzle = outcome else continue
+      if unrivaled_count(puzzle) > most_unrivaled {
+        most_unrivaled = unrivaled_count(puzzle)
+        best = puzzle
+      }
+    }
+
+    if most_unrivaled == gallery.pictures.size { break }
+  }
+
+  best
+}
+
+// Counts the challenges that have as few answers as their pictures allow.
+fn unrivaled_count(puzzle: Puzzle) -> Int {
+  puzzle.challenges.count(made => made.uniqueness is :unique | :symmetric)
+}
+
+fn attempt(gallery: Gallery, settings: Settings, deepest: Depth, number: Size) -> Puzzle? {
+  var rng = random.stream(settings.seed, number * max_depth + deepest)
+  (originals, sources) = merge_turned_copies(gallery)
+  depths = rising_depths(originals.pictures.size, deepest)
+  sketch = anneal.anneal(originals, settings.cards, depths, settings.passes, edit rng)
+  if sketch.faults() > 0 { return none }
+
+  deck = rivals.finish(sketch, settings.changes, edit rng)
+  var challenges = List<Challenge>()
+  for i, picture in gallery.pictures {
+    plan = stack.turned(sketch.goals[sources[i].original].plan, sources[i].quarters)
+    challenges.push(Challenge.new(deck, gallery.size, picture, plan))
+  }
+
+  challenges.sort_by(made => made.answer.size)
+  Puzzle { size: gallery.size, deck, challenges }
+}
+
+type Source { original: Size, quarters: Size }
+
+// If one picture is another one turned, as with arrows, each one's stack would be a rival for the
+// other. So they share a plan. Returns the pictures that need a plan, and each picture's source.
+fn merge_turned_copies(gallery: Gallery) -> (Gallery, List<Source>) {
+  var originals = List<Picture>(), known = Map<Paint, Source>(), sources = List<Source>()
+  for picture in gallery.pictures {
+    if not known.has(picture.paint) {
+      for quarters in reverse 0..4 {
+        if not gallery.size.allows(quarters) { continue }
+        turned = picture.paint.placed(gallery.size, quarters)
+        known[turned] = Source { original: originals.size, quarters }
+      }
+
+      originals.push(picture)
+    }
+
+    sources.push(known.get(picture.paint) else panic("a picture has no source"))
+  }
+
+  (Gallery { size: gallery.size, pictures: originals }, sources)
+}
+
+// Spreads the pictures evenly from two cards up to `deepest`, which the last always gets.
+fn rising_depths(count: Size, deepest: Depth) -> List<Depth> {
+  List.filled_by(count, i => deepest - (count - 1 - i) * (deepest - 1) / count)
+}
