@@ -1,4 +1,5 @@
 // Designs a puzzle: makes many decks on all cores, and keeps the best.
+import cores
 import parallel
 import random
 import ./anneal
@@ -27,25 +28,42 @@ pub fn Settings.lengthened(self, times: Size) -> Settings {
 // The challenges are in order, from the easiest.
 pub data Puzzle { size: Grid, deck: List<Card>, challenges: List<Challenge> }
 
-// Tries deep stacks first, and shallower ones only while some challenge has rivals. Returns none
-// if no attempt could show every picture.
+// Tries deep stacks first, and returns the earliest attempt of those with the most unrivaled
+// challenges. Returns none if no attempt could show every picture.
 pub fn design(gallery: Gallery, settings: Settings) -> Puzzle? {
-  var best: Puzzle? = none, most_unrivaled = -1
-  for deepest in reverse 2..min(max_depth, settings.cards) + 1 {
-    made =
-      parallel.filled_by(settings.attempts, number => attempt(gallery, settings, deepest, number))
-    for outcome in take made {
-      puzzle = outcome else continue
-      if puzzle.unrivaled_count() > most_unrivaled {
-        most_unrivaled = puzzle.unrivaled_count()
-        best = puzzle
-      }
-    }
+  depth_count = min(max_depth, settings.cards) - 1
+  contest = parallel.work_through(
+    Contest { turns: depth_count * settings.attempts, perfect_score: gallery.pictures.size },
+    at_once: cores.count(),  // An attempt that has been handed out can't be called off.
+    next: running => running.next_turn(),
+    run: turn => Entry { turn, puzzle: attempt(gallery, settings, turn) },
+    finish: (running, entry) => running.judge(entry),
+  )
 
-    if most_unrivaled == gallery.pictures.size { break }
-  }
+  contest.best.puzzle
+}
 
-  best
+type Entry { turn: Size, puzzle: Puzzle? }
+
+fn Entry.score(self) -> Int { @puzzle?.unrivaled_count() else -1 }
+
+// Attempts start in turn, but finish in any order.
+type Contest {
+  turns: Size,
+  perfect_score: Size,
+  started: Size = 0,
+  best: Entry = Entry { turn: 0, puzzle: none },
+}
+
+// Only an earlier attempt can beat a perfect one, and those have all been started.
+fn Contest.next_turn(edit self) -> Size? {
+  if @started == @turns or @best.score() == @perfect_score { return none }
+  @started += 1
+  @started - 1
+}
+
+fn Contest.judge(edit self, take entry: Entry) {
+  if (entry.score(), -entry.turn) > (@best.score(), -@best.turn) { @best = entry }
 }
 
 // Returns the cards that no printed answer uses, which can only mislead.
@@ -59,7 +77,9 @@ fn Puzzle.unrivaled_count(self) -> Int {
   @challenges.count(made => made.uniqueness is :unique | :symmetric)
 }
 
-fn attempt(gallery: Gallery, settings: Settings, deepest: Depth, number: Size) -> Puzzle? {
+fn attempt(gallery: Gallery, settings: Settings, turn: Size) -> Puzzle? {
+  deepest: Depth = min(max_depth, settings.cards) - turn / settings.attempts
+  number = turn % settings.attempts
   var rng = random.stream(settings.seed, number * max_depth + deepest)
   (originals, sources) = merge_turned_copies(gallery)
   depths = rising_depths(originals.pictures.size, deepest)

@@ -91,3 +91,17 @@ test "the demo gives the plain version's puzzle" {
   gallery = pictures.parse(museum)
   expect design(gallery, quick(7)) is some(puzzle) and plain.design(gallery, quick(7)) == puzzle
 }
+
+test "the earliest of the best attempts wins, in whatever order they finish" (seed: Int) {
+  gallery = model.noise(Grid { width: 4, height: 4 }, 1, 0)
+  puzzle = attempt(gallery, Settings { cards: 2, passes: 4 }, 0) else panic("no deck")
+  worse = Puzzle { ..puzzle, challenges: [] }
+  var outcomes: List<Puzzle?> = [none, worse, puzzle, none, puzzle, worse]
+  var order = [0, 1, 2, 3, 4, 5], rng = random.new(seed)
+  rng.shuffle(edit order)
+
+  var contest = Contest { turns: 7, perfect_score: 1 }
+  for turn in 0..6 { expect contest.next_turn() == turn }
+  for turn in order { contest.judge(Entry { turn, puzzle: outcomes[turn] }) }
+  expect contest.best.turn == 2 and contest.next_turn() is none
+}
