@@ -26,6 +26,12 @@ pub fn quarter_turns(pose: Pose) -> Int { pose % 4 }
 
 pub fn turned(pose: Pose, quarters: Size) -> Pose { pose / 4 * 4 + (pose + quarters) % 4 }
 
+// Returns how one card lies as seen from another, if both are moved until the other has pose 0.
+pub fn relative(pose: Pose, viewer: Pose) -> Pose {
+  quarters = if is_flipped(viewer) { 8 + viewer - pose } else { 8 + pose - viewer }
+  4 * Int(is_flipped(pose) != is_flipped(viewer)) + quarters % 4
+}
+
 pub fn cell_at(row: Int, column: Int) -> Cell {
   require 0 <= row < max_side, 0 <= column < max_side
 

@@ -26,3 +26,8 @@ test "cells are visited in reading order" {
 }
 
 expect neighbors(only(7)) == only(6) | only(15)
+
+test "a relative pose and then the viewer's give the pose" (bits: u64, pose: Pose, viewer: Pose) {
+  size = Grid { width: 8, height: 8 }
+  expect size.place(size.place(bits, relative(pose, viewer)), viewer) == size.place(bits, pose)
+}
