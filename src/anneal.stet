@@ -2,7 +2,7 @@
 // better stack for every picture, and then opens and closes windows to mend what's still wrong.
 import random { Rng }
 import ./card { Card }
-import ./draft { Depth, Draft }
+import ./draft { Depth, Draft, Prices }
 import ./grid { Cell, Cells, Grid }
 import ./paint { Paint }
 import ./pictures { Gallery }
@@ -28,37 +28,41 @@ pub fn anneal(
 
   cutter = Cutter.new(gallery.size)
   var sketch = Draft.new(gallery, List.filled_by(cards, _ => cutter.random_card(edit rng)))
+  var prices = Prices.new()
   for pass in 0..passes {
     cooling = (last_temperature / first_temperature).pow(F64(pass + 1) / F64(passes))
     heat = Heat.new(first_temperature * cooling)
     for index, depth in depths { try_another_plan(edit sketch, index, depth, heat, edit rng) }
     for _ in 0..sweeps_per_pass {
-      for index in 0..cards { try_each_window(edit sketch, index, cutter, heat, edit rng) }
+      for index in 0..cards {
+        try_each_window(edit sketch, edit prices, index, cutter, heat, edit rng)
+      }
     }
   }
 
   sketch
 }
 
-fn try_another_plan(edit sketch: Draft, index: Size, depth: Depth, heat: Heat, edit rng: Rng) {
-  before = sketch.faults()
-  previous = sketch.replan(index, [])
-  fits = List.filled_by(sketch.solids.size, i => loose_fit(sketch, i, sketch.goals[index].picture))
-  share = draft.fair_share(sketch.size, depth)
-  _ = sketch.replan(index, solver.near_miss(sketch.size, fits, depth, share, edit rng))
-  if previous.is_empty() or heat.accepts(fault_cost * (sketch.faults() - before), edit rng) {
-    return
-  }
-
-  _ = sketch.replan(index, previous)
+simd fn try_another_plan(edit sketch: Draft, index: Size, depth: Depth, heat: Heat, edit rng: Rng) {
+  sketch.withdraw(index)
+  fits = List.filled_by(sketch.cards, i => loose_fit(sketch, i, sketch.goals[index].picture))
+  plan = solver.near_miss(sketch.size, fits, depth, draft.fair_share(sketch.size, depth), edit rng)
+  previous = sketch.goals[index].plan
+  is_taken = previous.is_empty()
+    or (plan != previous
+      and heat.accepts(
+        fault_cost * (sketch.faults_with(index, plan) - sketch.faults_with(index, previous)),
+        edit rng,
+      ))
+  if is_taken { sketch.set_plan(index, plan) } else { sketch.keep_plan(index) }
 }
 
 // A cell that no other picture has claimed can take any color, so it's never wrong.
-fn loose_fit(sketch: Draft, index: CardIndex, picture: Paint) -> Fit {
+simd fn loose_fit(sketch: Draft, index: CardIndex, picture: Paint) -> Fit {
   size = sketch.size
   (front, claimed_front) = sketch.face(index, false)
   (back, claimed_back) = sketch.face(index, true)
-  var fit = Fit.new(Card { size, solid: sketch.solids[index], front, back }, picture)
+  var fit = Fit.new(Card { size, solid: sketch.solid(index), front, back }, picture)
   for pose in 0..8 {
     if not size.allows(pose) { continue }
     claimed = if grid.is_flipped(pose) { claimed_back } else { claimed_front }
@@ -70,19 +74,27 @@ fn loose_fit(sketch: Draft, index: CardIndex, picture: Paint) -> Fit {
 
 simd fn try_each_window(
   edit sketch: Draft,
+  edit prices: Prices,
   index: CardIndex,
   cutter: Cutter,
   heat: Heat,
   edit rng: Rng,
 ) {
-  grid.each_bit(cutter.cells, cell => {
-    solid = sketch.solids[index]
-    before = sketch.faults()
-    sketch.toggle(index, cell)
-    cost = fault_cost * (sketch.faults() - before) + cutter.added_edges(solid, cell)
-    if heat.accepts(cost, edit rng) and cutter.allows(sketch.solids[index]) { return }
-    sketch.toggle(index, cell)
-  })
+  prices.load(edit sketch, index)
+  start = sketch.solid(index)
+  var solid = start, remaining = cutter.cells
+  while remaining != 0 {
+    cell = remaining.trailing_zeros()
+    remaining &= remaining - 1
+    cost = fault_cost * prices.of(cell) + cutter.added_edges(solid, cell)
+    if heat.accepts(cost, edit rng) and cutter.allows(solid ^ grid.only(cell)) {
+      solid ^= grid.only(cell)
+      prices.toggle(cell)
+      if grid.has(prices.knotted, cell) { prices.reprice(edit sketch, solid ^ start, remaining) }
+    }
+  }
+
+  prices.finish(edit sketch, solid ^ start)
 }
 
 // Knows which windows make a good card.

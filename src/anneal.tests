@@ -1,4 +1,5 @@
 import ./model
+import ./plain/anneal as plain
 
 test "four noisy pictures fit on five cards, in stacks of the depths that were asked for" {
   size = each(Grid { width: 5, height: 5 }, Grid { width: 6, height: 4 })
@@ -13,7 +14,8 @@ test "even a crowded deck that's stopped early has whole cards with windows" (
   seed: Int,
 ) {
   var rng = random.new(seed)
-  for solid in anneal(model.noise(size, 5, seed), 2, [2; 5], 2, edit rng).solids {
+  sketch = anneal(model.noise(size, 5, seed), 2, [2; 5], 2, edit rng)
+  for solid in [sketch.solid(0), sketch.solid(1)] {
     expect card.is_one_piece(size.rim(), solid) and solid != 0 and solid != size.cells()
   }
 }
@@ -21,4 +23,22 @@ test "even a crowded deck that's stopped early has whole cards with windows" (
 test "a lone window adds four edges, and closing it takes them away" {
   cutter = Cutter.new(Grid { width: 3, height: 3 })
   expect cutter.added_edges(0x07_07_07, 9) == 4 and cutter.added_edges(0x07_05_07, 9) == -4
+}
+
+type Several = Int where 1 <= it <= 8
+
+test "it ends with the plain version's draft, and has drawn the same numbers" (
+  size: Grid,
+  count: Several,
+  spare_cards: Several,
+  seed: Int,
+) {
+  (gallery, cards) = (model.icons(size, count, seed), 1 + spare_cards)
+  depths: List<Depth> = List.filled_by(count, i => 1 + (i + 1) % min(cards, 5))
+  var rng = random.new(seed), plain_rng = random.new(seed)
+  sketch = anneal(gallery, cards, depths, 3, edit rng)
+  expected = plain.anneal(gallery, cards, depths, 3, edit plain_rng)
+  expect List.filled_by(cards, index => sketch.solid(index)) == expected.solids
+  expect sketch.goals.map(goal => goal.plan) == expected.goals.map(goal => goal.plan)
+  expect sketch.faults() == expected.faults() and rng.next() == plain_rng.next()
 }

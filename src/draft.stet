@@ -2,13 +2,16 @@
 // The colors follow from those: each cell of a picture votes for its color on the face that's seen
 // there. A vote that loses is a wrong cell, and so is a cell that no card covers.
 //
-// The designer opens and closes millions of windows, so each change updates only the votes that it
-// moves, which is at most one for each picture.
-import ./card { Card }
-import ./grid { Cell, Cells, Grid, Pose }
-import ./paint { Color, Paint }
+// A picture also votes at each window that it's seen through, though that only counts once the
+// window is closed. So a card's own windows never change its tallies, only those of cards below it.
+import ./grid { Cells, Grid, Pose }
+import ./paint { Paint }
 import ./pictures { Gallery }
-import ./stack { CardIndex, Stack }
+import ./row { Route, Routes, Row }
+import ./stack { CardIndex, Layer, Stack, max_cards }
+import ./tally { Tallies }
+
+part prices
 
 pub const max_depth = 5
 
@@ -16,149 +19,189 @@ pub type Depth = Int where 1 <= it <= max_depth
 
 pub type Draft {
   pub readonly size: Grid,
-  pub readonly solids: List<Cells>,
+  pub readonly cards: Int where 0 <= it <= max_cards,
   pub readonly goals: List<Goal>,
-  pub readonly wrong_cells: Int = 0,
-  // How many more cells would have to be seen for every planned card to show its share.
-  pub readonly shortfall: Int = 0,
-  routes: Routes,
-  uses: List<List<Use>>,  // by card
-  ballots: List<Ballot>,  // by `ballot_index`
+  pub readonly routes: Routes,
+  solids: [Cells; 256],  // by `slot`
+  tallies: Tallies,      // by `face_number`, and then some spare faces for working out prices
+  links: List<Links>,    // by card
 }
 
 // A picture that has no plan yet casts no votes.
-pub type Goal {
-  pub readonly picture: Paint,
-  pub readonly plan: Stack = [],
-  colors: [Color; 64],
-  share: Int = 0,
-  covers: [u8; 64] = [0; 64],  // For each cell, this has a bit for each layer that's solid there.
-  seen: [Int; max_depth] = [0; max_depth],  // This counts the cells that each layer shows.
-}
+pub type Goal { pub readonly picture: Paint, pub readonly plan: Stack = [], colors: Row }
 
-type Use { goal: Size, level: Int where 0 <= it < max_depth, pose: Pose }
+// Where `solids` has a card's solid cells in some pose. Two more slots have no cells and all cells.
+inline fn slot(index: CardIndex, pose: Pose) -> u8 { u8(8 * index + pose) }
 
-// Where each cell of a card lands in each pose, and the way back.
-type Routes { to_picture: [[u8; 64]; 8], to_card: [[u8; 64]; 8] }
+const empty_slot: u8 = 254
+const full_slot: u8 = 255
 
-// The votes for each color, on one cell of one face. `most` is the winner's count.
-type Ballot { votes: [i32; 8] = [0; 8], most: i32 = 0 }
+inline fn face_number(index: CardIndex, is_back: Bool) -> u8 { u8(2 * index + Int(is_back)) }
+
+inline fn face_of(layer: Layer) -> u8 { face_number(layer.card, grid.is_flipped(layer.pose)) }
 
 // A card earns its place in a stack by showing at least half of an even split of the picture.
 pub fn fair_share(size: Grid, depth: Depth) -> Int { size.area().ceil_div(2 * depth) }
 
-pub fn Draft.new(gallery: Gallery, take solids: List<Cells>) -> Draft {
-  Draft {
+pub fn Draft.new(gallery: Gallery, solids: [Cells]) -> Draft {
+  var sketch = Draft {
     size: gallery.size,
-    goals: gallery.pictures.map(picture => Goal.new(picture.paint)),
+    cards: solids.size,
+    goals: gallery.pictures.map(one => Goal {
+      picture: one.paint,
+      colors: row.colors_of(one.paint),
+    }),
     routes: Routes.new(gallery.size),
-    uses: List.filled(solids.size, List<Use>()),
-    ballots: List.filled(128 * solids.size, Ballot {}),
-    solids,
-  }
-}
-
-fn Goal.new(picture: Paint) -> Goal {
-  var colors = [Color.white; 64]
-  for cell in 0..64 { colors[cell] = picture.color(cell) }
-  Goal { picture, colors }
-}
-
-fn Routes.new(size: Grid) -> Routes {
-  var routes = Routes { to_picture: [[0; 64]; 8], to_card: [[0; 64]; 8] }
-  for pose in 0..8 {
-    if not size.allows(pose) { continue }
-    grid.each_bit(size.cells(), cell => {
-      spot = size.place(grid.only(cell), pose).trailing_zeros()
-      routes.to_picture[pose][cell] = u8(spot)
-      routes.to_card[pose][spot] = u8(cell)
-    })
+    solids: [0; 256],
+    tallies: Tallies.new(2 * solids.size + spare_faces, gallery.pictures.size),
+    links: List.filled(solids.size, Links {}),
   }
 
-  routes
+  sketch.solids[full_slot] = gallery.size.cells()
+  for index, solid in solids { sketch.set_solid(index, solid) }
+  sketch
 }
 
-// A draft with no faults shows every picture by its plan.
-pub fn Draft.faults(self) -> Int { @wrong_cells + @shortfall }
-
-// Gives a picture another plan, which may be empty, and returns its old one.
-pub fn Draft.replan(edit self, index: Size, take plan: Stack) -> Stack {
-  @count_plan(index, -1)
-  for layer in @goals[index].plan { @uses[layer.card].retain(use => use.goal != index) }
-
-  edit goal = @goals[index]
-  goal.covers.fill(0)
-  for level, layer in plan {
-    @uses[layer.card].push(Use { goal: index, level, pose: layer.pose })
-    covered = @size.place(@solids[layer.card], layer.pose)
-    grid.each_bit(covered, spot => { goal.covers[spot] |= u8(1) << level })
-  }
-
-  if not plan.is_empty() { goal.share = fair_share(@size, plan.size) }
-  previous = replace(edit goal.plan, plan)
-  @count_plan(index, 1)
-  previous
+pub inline fn Draft.solid(self, index: CardIndex, pose: Pose = 0) -> Cells {
+  @solids[slot(index, pose)]
 }
 
-// Opens or closes a window. Doing it again undoes it.
-pub fn Draft.toggle(edit self, index: CardIndex, cell: Cell) {
-  @solids[index] ^= grid.only(cell)
-  for i in 0..@uses[index].size {
-    Use { goal, level, pose } = @uses[index][i]
-    spot = Int(@routes.to_picture[pose][cell])
-    is_seen = @goals[goal].covers[spot].trailing_zeros() >= level
-    if is_seen { @count_cell(goal, spot, -1) }
-    @goals[goal].covers[spot] ^= u8(1) << level
-    if is_seen { @count_cell(goal, spot, 1) }
-  }
-}
-
-fn Draft.count_plan(edit self, index: Size, change: i32) {
-  if @goals[index].plan.is_empty() { return }
-  @shortfall += @goals[index].share * @goals[index].plan.size * change
-  grid.each_bit(@size.cells(), spot => @count_cell(index, spot, change))
-}
-
-// Adds one cell of a picture to the totals if `change` is 1, or takes it out if that's -1.
-inline fn Draft.count_cell(edit self, index: Size, spot: Cell, change: i32) {
-  edit goal = @goals[index]
-  if goal.covers[spot] == 0 {
-    @wrong_cells += change
-    return
-  }
-
-  level = goal.covers[spot].trailing_zeros()
-  lacking = goal.share - goal.seen[level]
-  goal.seen[level] += change
-  @shortfall += max(lacking - change, 0) - max(lacking, 0)
-
-  layer = goal.plan[level]
-  cell = Int(@routes.to_card[layer.pose][spot])
-  edit ballot = @ballots[ballot_index(layer.card, grid.is_flipped(layer.pose), cell)]
-  @wrong_cells += ballot.vote(goal.colors[spot], change)
-}
-
-fn ballot_index(index: CardIndex, is_back: Bool, cell: Cell) -> Int {
-  128 * index + 64 * Int(is_back) + cell
-}
-
-// Returns the change in the number of losing votes.
-inline fn Ballot.vote(edit self, color: Color, change: i32) -> Int {
-  @votes[Int(color)] += change
-  var most: i32 = 0
-  for k in 0..8 { most = max(most, @votes[k]) }
-  change - (most - replace(edit @most, most))
+inline fn Draft.set_solid(edit self, index: CardIndex, solid: Cells) {
+  placed = @routes.every_pose(solid)
+  for pose in 0..8 { @solids[slot(index, pose)] = placed[pose] }
 }
 
 // Returns a face's winning colors, and the cells that have any votes. The others are left white.
-pub fn Draft.face(self, index: CardIndex, is_back: Bool) -> (Paint, Cells) {
-  var winners = Paint {}, claimed: Cells = 0
-  grid.each_bit(@solids[index], cell => {
-    ballot = @ballots[ballot_index(index, is_back, cell)]
-    if ballot.most == 0 { return }
-    winners.set(cell, Color.all[ballot.votes.find(ballot.most) else panic("no color has won")])
-    claimed |= grid.only(cell)
-  })
+pub inline fn Draft.face(self, index: CardIndex, is_back: Bool) -> (Paint, Cells) {
+  face = face_number(index, is_back)
+  claimed = @tallies.voted(face) & @solid(index)
+  (row.paint_of(row.within(@tallies.first_winners(face), claimed)), claimed)
+}
 
-  (winners, claimed)
+// Counts the wrong cells, and how many more cells would have to be seen for every planned card to
+// show its share. A draft with no faults shows every picture by its plan.
+pub simd fn Draft.faults(self) -> Int {
+  var total = 0
+  for goal in @goals {
+    if goal.plan.is_empty() { continue }
+    total += @plan_faults(goal.colors, goal.plan, face => @tallies.first_winners(face))
+  }
+
+  total
+}
+
+// Returns the faults that a plan would add, for a picture that casts no votes at present.
+pub inline fn Draft.faults_with(self, index: Size, plan: [Layer]) -> Int {
+  @plan_faults(@goals[index].colors, plan, face => @tallies.winners[face])
+}
+
+inline fn Draft.plan_faults(self, colors: Row, plan: [Layer], winners: fn(u8) -> Row) -> Int {
+  share = fair_share(@size, plan.size)
+  var open = @solids[full_slot], total = 0
+  for layer in plan {
+    shown = open & @solid(layer.card, layer.pose)
+    right = row.sharing(row.moved(winners(face_of(layer)), @routes.placing[layer.pose]), colors)
+    total += (shown & ~right).count_ones() + max(share - shown.count_ones(), 0)
+    open &= ~shown
+  }
+
+  total + open.count_ones()
+}
+
+// Takes back a picture's votes. It has to be followed by `keep_plan` or `set_plan`.
+pub inline fn Draft.withdraw(edit self, index: Size) { @vote(index, u64.max_value()) }
+
+pub inline fn Draft.keep_plan(edit self, index: Size) { @vote(index, 0) }
+
+pub inline fn Draft.set_plan(edit self, index: Size, plan: [Layer]) {
+  @relink(index, plan)
+  @vote(index, 0)
+}
+
+inline fn Draft.vote(edit self, index: Size, withdrawn: Cells) {
+  var open = @solids[full_slot]
+  for layer in @goals[index].plan {
+    colors = row.moved(row.within(@goals[index].colors, open), @routes.undoing[layer.pose])
+    @tallies.cast(face_of(layer), colors, withdrawn)
+    open &= ~@solid(layer.card, layer.pose)
+  }
+}
+
+// A layer whose cells change when a card's windows do: the card's own layer in some plan, or one
+// below that. Its slots and its `route` bring other cards into line with that card.
+type Link {
+  goal: u32,
+  face: u8,
+  pose: u8 where it < 8,   // of the card, in the plan
+  route: u8 where it < 8,  // the layer's pose as seen from the card
+  share: i8,
+  solid: u8,       // the layer's slot, or the full one for the card's own layer
+  above: [u8; 4],  // the slots of the layers over it, apart from the card
+  mirror: u8,      // the card's slot as seen from the layer
+}
+
+// A card's own layers come first, and the others are sorted by face and route. A knot is a run of
+// those that have the same face, so that one's votes can change the price of another's.
+type Links { all: List<Link> = [], own: Size = 0, knots: List<Knot> = [] }
+
+type Knot { start: Size, end: Size }
+
+fn Draft.relink(edit self, index: Size, plan: [Layer]) {
+  for layer in @goals[index].plan {
+    edit links = @links[layer.card]
+    links.all.retain(link => link.goal != index)
+    links.own -= 1
+    links.find_knots()
+  }
+
+  for level, layer in plan {
+    for lower in level..plan.size {
+      link = @link(index, plan, level, lower)
+      edit links = @links[layer.card]
+      var at = if lower == level { 0 } else { links.all.size }
+      while at > links.own and links.all[at - 1].order() > link.order() { at -= 1 }
+      links.all.insert(at, link)
+      links.own += Int(lower == level)
+    }
+
+    @links[layer.card].find_knots()
+  }
+
+  @goals[index].plan.clear()
+  @goals[index].plan.extend(plan)
+}
+
+fn Draft.link(self, index: Size, plan: [Layer], level: Size, lower: Size) -> Link {
+  (viewer, layer) = (plan[level].pose, plan[lower])
+  var above = [empty_slot; 4]
+  for i, upper in plan[..lower] {
+    if i != level {
+      above[i] = slot(upper.card, grid.relative(upper.pose, viewer))
+    }
+  }
+
+  route = grid.relative(layer.pose, viewer)
+  is_own = lower == level
+  Link {
+    goal: u32(index),
+    face: if is_own { @own_face(grid.is_flipped(viewer)) } else { face_of(layer) },
+    pose: u8(viewer),
+    route: u8(route),
+    share: i8(fair_share(@size, plan.size)),
+    solid: if is_own { full_slot } else { slot(layer.card, route) },
+    above,
+    mirror: slot(plan[level].card, grid.relative(viewer, layer.pose)),
+  }
+}
+
+fn Link.order(self) -> Int { 8 * Int(@face) + @route }
+
+fn Links.find_knots(edit self) {
+  @knots.clear()
+  var start = @own
+  for end in @own + 1..@all.size + 1 {
+    if end < @all.size and @all[end].face == @all[start].face { continue }
+    if end - start > 1 { @knots.push(Knot { start, end }) }
+    start = end
+  }
 }

@@ -4,7 +4,7 @@
 import random { Rng }
 import ./anneal { Cutter }
 import ./card { Card }
-import ./draft { Draft }
+import ./draft { Draft, Prices }
 import ./grid { Cell }
 import ./paint { Color, Paint }
 import ./solver { Fit }
@@ -47,6 +47,7 @@ type Change = toggle | repaint(Color)
 
 type Bench {
   sketch: Draft,
+  prices: Prices = Prices.new(),
   decoys: List<[Paint; 2]>,  // what each card's front and back have where no answer needs them
   deck: List<Card> = [],
   fits: List<List<Fit>> = [],  // by picture, and then by card
@@ -54,7 +55,10 @@ type Bench {
 
 // Decoys start as parts of real pictures, so that a visitor can't tell which cells matter.
 fn Bench.new(take sketch: Draft, edit rng: Rng) -> Bench {
-  decoys = sketch.solids.map(_ => [any_picture(sketch, edit rng), any_picture(sketch, edit rng)])
+  decoys = List.filled_by(sketch.cards, _ => [
+    any_picture(sketch, edit rng),
+    any_picture(sketch, edit rng),
+  ])
   var bench = Bench { sketch, decoys }
   bench.deck = List.filled_by(bench.decoys.size, index => bench.painted_card(index))
   bench.fits = bench.sketch.goals.map(goal => bench.deck.map(piece => Fit.new(piece, goal.picture)))
@@ -70,12 +74,12 @@ fn any_picture(sketch: Draft, edit rng: Rng) -> Paint {
   }
 }
 
-fn Bench.painted_card(self, index: CardIndex) -> Card {
+simd fn Bench.painted_card(self, index: CardIndex) -> Card {
   (front, claimed_front) = @sketch.face(index, false)
   (back, claimed_back) = @sketch.face(index, true)
   Card {
     size: @sketch.size,
-    solid: @sketch.solids[index],
+    solid: @sketch.solid(index),
     front: front.over(@decoys[index][0], claimed_front),
     back: back.over(@decoys[index][1], claimed_back),
   }
@@ -83,15 +87,17 @@ fn Bench.painted_card(self, index: CardIndex) -> Card {
 
 // Changes a cell of the layer's card, and returns the change that undoes that. If it would spoil
 // the card or an answer, it does nothing and returns none.
-fn Bench.apply(edit self, layer: Layer, cell: Cell, change: Change) -> Change? {
+simd fn Bench.apply(edit self, layer: Layer, cell: Cell, change: Change) -> Change? {
   var undo = change
   match change {
     :toggle => {
-      @sketch.toggle(layer.card, cell)
-      if @sketch.faults() > 0 or not Cutter.new(@sketch.size).allows(@sketch.solids[layer.card]) {
-        @sketch.toggle(layer.card, cell)
+      if not Cutter.new(@sketch.size).allows(@sketch.solid(layer.card) ^ grid.only(cell)) {
         return none
       }
+
+      @prices.load(edit @sketch, layer.card)
+      if @prices.of(cell) > 0 { return none }
+      @prices.finish(edit @sketch, grid.only(cell))
     }
     :repaint(color) => {
       edit decoy = @decoys[layer.card][Int(grid.is_flipped(layer.pose))]

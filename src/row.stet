@@ -70,6 +70,11 @@ pub inline fn within(bytes: Row, cells: Cells) -> Row {
 // Returns the cells that have any of these bits.
 pub inline fn having(bytes: Row, bits: u8) -> Cells { masks.bitmask_x64(k => bytes[k] & bits != 0) }
 
+// Returns the cells in which the two rows have a bit in common.
+pub inline fn sharing(one: Row, other: Row) -> Cells {
+  masks.bitmask_x64(k => one[k] & other[k] != 0)
+}
+
 // In a row of colors each byte is a set, in which bit n stands for color number n.
 pub fn colors_of(picture: Paint) -> Row {
   var colors = [u8(0); 64]

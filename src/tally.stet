@@ -70,3 +70,8 @@ pub inline fn Tallies.copy_face(edit self, from: u8, to: u8) {
 
   @winners[to] = @winners[from]
 }
+
+// Gives a spare face another's winners, with the ties broken.
+pub inline fn Tallies.keep_first_winners(edit self, from: u8, to: u8) {
+  @winners[to] = @first_winners(from)
+}

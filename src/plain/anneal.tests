@@ -4,7 +4,8 @@
 // better stack for every picture, and then opens and closes windows to mend what's still wrong.
 import random { Rng }
 import ../card { Card }
-import ./draft { Depth, Draft }
+import ../draft as current { Depth }
+import ./draft { Draft }
 import ../grid { Cell, Cells, Grid }
 import ../paint { Paint }
 import ../pictures { Gallery }

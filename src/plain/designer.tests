@@ -6,7 +6,7 @@ import random
 import ./anneal
 import ../designer { Puzzle, Settings }
 import ../challenge { Challenge }
-import ./draft { Depth, max_depth }
+import ../draft { Depth, max_depth }
 import ../paint { Paint }
 import ../pictures { Gallery, Picture }
 import ./rivals

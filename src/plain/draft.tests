@@ -6,14 +6,11 @@
 //
 // The designer opens and closes millions of windows, so each change updates only the votes that it
 // moves, which is at most one for each picture.
+import ../draft { Depth, max_depth }
 import ../grid { Cell, Cells, Grid, Pose }
 import ../paint { Color, Paint }
 import ../pictures { Gallery }
 import ../stack { CardIndex, Stack }
-
-pub const max_depth = 5
-
-pub type Depth = Int where 1 <= it <= max_depth
 
 pub type Draft {
   pub readonly size: Grid,

@@ -1,0 +1,268 @@
+// Works out what it would cost to open or close each window of one card, for all its cells at once.
+//
+// Toggling a cell moves it from one layer to another in each plan that sees it. So each of the
+// card's links gains the cell, loses it or takes no part. With a vote's color counted as right or
+// wrong, and the table showing wherever more links lose a cell than gain it, the faults added are
+//
+//     for a link that loses it:  [it was right] + [the layer has no cell to spare]
+//     for a link that gains it:  [it is wrong] + [the layer had its share already] - 2
+//
+// The first terms mostly stay the same through a sweep, and are summed in `base`. The second change
+// with every toggle, so they're counted as they're needed.
+part of draft
+
+import masks
+import ./grid { Cell }
+
+const spare_faces = 3
+
+// While a card is priced, these have just one winner in each cell of its front and back.
+inline fn Draft.own_face(self, is_back: Bool) -> u8 { u8(2 * @cards + Int(is_back)) }
+
+inline fn Draft.trial_face(self) -> u8 { u8(2 * @cards + 2) }
+
+const group_size = 32
+
+// Has a lane, or a bit, for each of up to 32 links.
+type Group {
+  gaining: [u32; 64] = [0; 64],  // by cell
+  losing: [u32; 64] = [0; 64],
+  slack: [i8; 32] = [0; 32],  // how many more cells the layer shows than its share
+  tight: u32 = 0,             // The slack is 0 or less.
+  enough: u32 = 0,            // The slack is 0 or more.
+}
+
+// The cells of the card that concern one link.
+type Reach {
+  exposed: Cells = 0,  // No other card hides the layer there, and its votes have yet to be moved.
+  active: Cells = 0,   // It would gain or lose these.
+  dearer: Cells = 0,   // It would lose a right cell, or gain a wrong one.
+}
+
+// A sweep is a `load`, then `of` and perhaps `toggle` for each cell in order, and then `finish`.
+pub type Prices {
+  card: CardIndex = 0,
+  start: Cells = 0,
+  // Toggling one of these moves a vote that a later cell's price depends on, so it needs a
+  // `reprice`.
+  pub readonly knotted: Cells = 0,
+  base: [i32; 64] = [0; 64],
+  first: Group = Group {},
+  more: List<Group> = [],
+  reaches: List<Reach> = [],
+}
+
+pub fn Prices.new() -> Prices { Prices {} }
+
+pub inline fn Prices.load(edit self, edit sketch: Draft, index: CardIndex) {
+  @card = index
+  @start = sketch.solid(index)
+  for side in 0..2 {
+    sketch.tallies.keep_first_winners(face_number(index, side == 1), sketch.own_face(side == 1))
+  }
+
+  count = sketch.links[index].all.size
+  if @reaches.size < count { @reaches.grow_to(count, Reach {}) }
+  @base = [0; 64]
+  load_group(sketch, index, 0, edit @first, edit @reaches, edit @base)
+  @more.clear()
+  if count > group_size { @load_more(sketch) }
+  @knotted = 0
+  if not sketch.links[index].knots.is_empty() { @load_knots(edit sketch) }
+}
+
+simd fn Prices.load_more(edit self, sketch: Draft) {
+  for from in group_size..sketch.links[@card].all.size by group_size {
+    var group = Group {}
+    load_group(sketch, @card, from, edit group, edit @reaches, edit @base)
+    @more.push(group)
+  }
+}
+
+inline fn load_group(
+  sketch: Draft,
+  index: CardIndex,
+  from: Size,
+  edit group: Group,
+  edit reaches: [Reach],
+  edit base: [i32; 64],
+) {
+  links = sketch.links[index]
+  solid = sketch.solid(index)
+  size = min(links.all.size - from, group_size)
+  own = u32((u64(1) << (links.own - from).clamp(0, group_size)) - 1)
+  members = links.all[from..from + size]
+  edit found = reaches[from..from + size]
+  var lanes = [u32(0); 64], dearer_count = [u8(0); 64]
+  for lane in 0..size {
+    invariant every k in 0..64 { dearer_count[k] <= lane }
+
+    link = members[lane]
+    var hidden: Cells = 0
+    for i in 0..4 { hidden |= sketch.solids[link.above[i]] }
+    active = ~hidden & sketch.solids[link.solid]
+    showing = solid ^ (u64((own >> lane) & 1) -% 1)
+    dearer = sketch.dearer_cells(link, link.face, active, showing)
+    found[lane] = Reach { exposed: ~hidden, active, dearer }
+    group.slack[lane] = i8((active & showing).count_ones()) - link.share
+    bit = u32(1) << lane
+    for k in 0..64 {
+      lanes[k] = if (active >> k) & 1 == 1 { lanes[k] | bit } else { lanes[k] }
+    }
+
+    for k in 0..64 {
+      dearer_count[k] = if (dearer >> k) & 1 == 1 { dearer_count[k] + 1 } else { dearer_count[k] }
+    }
+  }
+
+  var gaining = [u32(0); 64]
+  for k in 0..64 {
+    gaining[k] = lanes[k] & (if (solid >> k) & 1 == 1 { ~own } else { own })
+  }
+
+  for k in 0..64 { group.gaining[k] = gaining[k] }
+  for k in 0..64 { group.losing[k] = lanes[k] ^ gaining[k] }
+  for k in 0..64 {
+    base[k] += i32(dearer_count[k]) - 2 * i32(gaining[k].count_ones())
+  }
+
+  group.compare_with_shares()
+}
+
+inline fn Group.compare_with_shares(edit self) {
+  @tight = masks.bitmask_x32(lane => @slack[lane] <= 0)
+  @enough = masks.bitmask_x32(lane => @slack[lane] >= 0)
+}
+
+inline fn Group.price(self, cell: Cell) -> Int {
+  ((@losing[cell] & @tight) | (@gaining[cell] & @enough)).count_ones()
+}
+
+inline fn Group.toggle(edit self, cell: Cell) {
+  (gaining, losing) = (@gaining[cell], @losing[cell])
+  var slack = @slack
+  for k in 0..32 {
+    slack[k] = if (gaining >> k) & 1 == 1 { slack[k] + 1 } else { slack[k] }
+  }
+
+  for k in 0..32 {
+    slack[k] = if (losing >> k) & 1 == 1 { slack[k] - 1 } else { slack[k] }
+  }
+
+  @slack = slack
+  @compare_with_shares()
+}
+
+inline fn Draft.colors_on_card(self, link: Link) -> Row {
+  row.moved(@goals[link.goal].colors, @routes.undoing[link.pose])
+}
+
+inline fn Draft.dearer_cells(self, link: Link, face: u8, active: Cells, showing: Cells) -> Cells {
+  colors = @colors_on_card(link)
+  winners = row.moved(@tallies.winners[face], @routes.placing[link.route])
+  var apart = [u8(0); 64]
+  for k in 0..64 {
+    apart[k] = if (showing >> k) & 1 == 1 { winners[k] ^ colors[k] } else { winners[k] & colors[k] }
+  }
+
+  active & masks.bitmask_x64(k => apart[k] == 0)
+}
+
+inline fn Draft.move_votes(edit self, link: Link, face: u8, cells: Cells) {
+  colors = row.moved(row.within(@colors_on_card(link), cells), @routes.undoing[link.route])
+  @tallies.cast(face, colors, ~@solids[link.mirror])
+}
+
+const cell_numbers: Row = numbered()
+
+fn numbered() -> Row {
+  var numbers = [u8(0); 64]
+  for k in 0..64 { numbers[k] = u8(k) }
+  numbers
+}
+
+// Finds the knotted cells, and mends the price of any cell that moves several votes in one place.
+simd fn Prices.load_knots(edit self, edit sketch: Draft) {
+  var clashing: Cells = 0, knotted: Cells = 0
+  links = sketch.links[@card]
+  for knot in links.knots {
+    var latest = [u8(0); 64], taken = [Cells(0); 8]
+    for i in knot.start..knot.end {
+      (route, active) = (links.all[i].route, @reaches[i].active)
+      numbers = row.moved(row.within(cell_numbers, active), sketch.routes.undoing[route])
+      for k in 0..64 { latest[k] = max(latest[k], numbers[k]) }
+      clashing |= taken[route] & active
+      for k in 0..8 { taken[k] |= sketch.routes.agreeing[route][k] & active }
+    }
+
+    for i in knot.start..knot.end {
+      last = row.moved(latest, sketch.routes.placing[links.all[i].route])
+      knotted |= @reaches[i].active & masks.bitmask_x64(k => last[k] > cell_numbers[k])
+    }
+  }
+
+  @knotted = knotted
+  if clashing != 0 { @reprice(edit sketch, 0, clashing) }
+}
+
+// Moves the toggled cells' votes on the faces that several links share, and prices some other cells
+// again. If one cell moves several votes in the same place, they're tried in turn on a spare face.
+pub simd fn Prices.reprice(edit self, edit sketch: Draft, toggled: Cells, cells: Cells) {
+  for n in 0..sketch.links[@card].knots.size {
+    Knot { start, end } = sketch.links[@card].knots[n]
+    if toggled != 0 {
+      for i in start..end {
+        link = sketch.links[@card].all[i]
+        sketch.move_votes(link, link.face, @reaches[i].exposed & toggled)
+        @reaches[i].exposed &= ~toggled
+      }
+    }
+
+    var taken = [Cells(0); 8], tried = start
+    for i in start..end {
+      link = sketch.links[@card].all[i]
+      active = @reaches[i].active & cells
+      if link.route != sketch.links[@card].all[max(i - 1, start)].route { tried = start }
+      var face = link.face
+      if taken[link.route] & active != 0 {
+        face = sketch.trial_face()
+        if tried == start { sketch.tallies.copy_face(link.face, face) }
+        for j in tried..i {
+          earlier = sketch.links[@card].all[j]
+          same = sketch.routes.agreeing[link.route][earlier.route]
+          sketch.move_votes(earlier, face, @reaches[j].active & cells & same)
+        }
+
+        tried = i
+      }
+
+      for k in 0..8 { taken[k] |= sketch.routes.agreeing[link.route][k] & active }
+      dearer = sketch.dearer_cells(link, face, active, ~@start)
+      changed = (dearer ^ @reaches[i].dearer) & cells
+      @reaches[i].dearer ^= changed
+      grid.each_bit(changed, cell => { @base[cell] += 2 * i32(grid.has(dearer, cell)) - 1 })
+    }
+  }
+}
+
+// Returns how many faults toggling this cell would add.
+pub inline fn Prices.of(self, cell: Cell) -> Int {
+  var faults = Int(@base[cell]) + @first.price(cell)
+  for group in @more { faults += group.price(cell) }
+  faults
+}
+
+pub inline fn Prices.toggle(edit self, cell: Cell) {
+  @first.toggle(cell)
+  for edit group in @more { group.toggle(cell) }
+}
+
+// Makes the changes in the draft.
+pub inline fn Prices.finish(self, edit sketch: Draft, toggled: Cells) {
+  for i in sketch.links[@card].own..sketch.links[@card].all.size {
+    link = sketch.links[@card].all[i]
+    sketch.move_votes(link, link.face, @reaches[i].exposed & toggled)
+  }
+
+  sketch.set_solid(@card, @start ^ toggled)
+}
