@@ -4,10 +4,9 @@ import random { Rng }
 import ./card { Card }
 import ./draft { Depth, Draft, Prices }
 import ./grid { Cell, Cells, Grid }
-import ./paint { Paint }
 import ./pictures { Gallery }
-import ./solver { Fit }
-import ./stack { CardCount, CardIndex }
+import ./scout { Scout }
+import ./stack { CardCount, CardIndex, Layer }
 
 // Costs and temperatures are in edges to cut. Counting those makes a few large windows win over
 // many small ones, but never at the price of a fault.
@@ -28,11 +27,11 @@ pub fn anneal(
 
   cutter = Cutter.new(gallery.size)
   var sketch = Draft.new(gallery, List.filled_by(cards, _ => cutter.random_card(edit rng)))
-  var prices = Prices.new()
+  var prices = Prices.new(), finder = Scout.new(sketch)
   for pass in 0..passes {
     cooling = (last_temperature / first_temperature).pow(F64(pass + 1) / F64(passes))
     heat = Heat.new(first_temperature * cooling)
-    for index, depth in depths { try_another_plan(edit sketch, index, depth, heat, edit rng) }
+    try_other_plans(edit sketch, edit finder, depths, heat, edit rng)
     for _ in 0..sweeps_per_pass {
       for index in 0..cards {
         try_each_window(edit sketch, edit prices, index, cutter, heat, edit rng)
@@ -43,33 +42,43 @@ pub fn anneal(
   sketch
 }
 
-simd fn try_another_plan(edit sketch: Draft, index: Size, depth: Depth, heat: Heat, edit rng: Rng) {
-  sketch.withdraw(index)
-  fits = List.filled_by(sketch.cards, i => loose_fit(sketch, i, sketch.goals[index].picture))
-  plan = solver.near_miss(sketch.size, fits, depth, draft.fair_share(sketch.size, depth), edit rng)
-  previous = sketch.goals[index].plan
-  is_taken = previous.is_empty()
-    or (plan != previous
-      and heat.accepts(
-        fault_cost * (sketch.faults_with(index, plan) - sketch.faults_with(index, previous)),
-        edit rng,
-      ))
-  if is_taken { sketch.set_plan(index, plan) } else { sketch.keep_plan(index) }
-}
-
-// A cell that no other picture has claimed can take any color, so it's never wrong.
-simd fn loose_fit(sketch: Draft, index: CardIndex, picture: Paint) -> Fit {
-  size = sketch.size
-  (front, claimed_front) = sketch.face(index, false)
-  (back, claimed_back) = sketch.face(index, true)
-  var fit = Fit.new(Card { size, solid: sketch.solid(index), front, back }, picture)
-  for pose in 0..8 {
-    if not size.allows(pose) { continue }
-    claimed = if grid.is_flipped(pose) { claimed_back } else { claimed_front }
-    fit.wrong[pose] &= size.place(claimed, pose)
+simd fn try_other_plans(
+  edit sketch: Draft,
+  edit finder: Scout,
+  depths: [Depth],
+  heat: Heat,
+  edit rng: Rng,
+) {
+  for index in 0..sketch.cards {
+    for is_back in [false, true] { finder.look_at(sketch, index, is_back) }
   }
 
-  fit
+  for index, depth in depths {
+    sketch.withdraw(index)
+    finder.look_at_plan(sketch, index)
+    finder.near_miss(sketch, index, depth, edit rng)
+    if is_worth_taking(sketch, index, finder.found, heat, edit rng) {
+      sketch.set_plan(index, finder.found)
+    } else {
+      sketch.keep_plan(index)
+    }
+
+    finder.look_at_plan(sketch, index)
+  }
+}
+
+inline fn is_worth_taking(
+  sketch: Draft,
+  index: Size,
+  plan: [Layer],
+  heat: Heat,
+  edit rng: Rng,
+) -> Bool {
+  previous = sketch.goals[index].plan
+  if previous.is_empty() { return true }
+  if plan == previous { return false }
+  added = sketch.faults_with(index, plan) - sketch.faults_with(index, previous)
+  heat.accepts(fault_cost * added, edit rng)
 }
 
 simd fn try_each_window(

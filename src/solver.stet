@@ -1,6 +1,5 @@
 // Finds the stacks that show a picture. It lays cards from the top down, and never lays one that
 // would show a wrong cell, since nothing below could hide that.
-import random { Rng }
 import ./card { Card }
 import ./grid { Cells, Grid, Pose }
 import ./paint { Paint }
@@ -115,41 +114,4 @@ inline fn each_layer_under(fits: [Fit], open: Cells, unused: u64, visit: fn(Laye
   grid.each_bit(unused, index => {
     grid.each_bit(fits[index].poses_under(open), pose => visit(Layer { card: index, pose }))
   })
-}
-
-// Returns a stack of `depth` cards that comes close to the picture, for a deck that may not show it
-// yet. Going down, it takes the card with the fewest faults, which are its wrong cells and the
-// cells by which it misses its `share`. Ties are broken at random.
-pub simd fn near_miss(size: Grid, fits: [Fit], depth: Int, share: Int, edit rng: Rng) -> Stack {
-  require 1 <= depth <= fits.size <= max_cards, 0 <= share <= 64
-
-  var layers = List<Layer>(), open = size.cells(), unused = (u64(1) << fits.size) - 1
-  for cards_below in reverse 0..depth {
-    var best = Layer { card: 0, pose: 0 }, best_cost = Int.max_value(), ties = 0
-    grid.each_bit(unused, index => {
-      for pose in 0..8 {
-        if not size.allows(pose) { continue }
-        cost = fits[index].cost(pose, open, share, cards_below)
-        if cost > best_cost { continue }
-        ties = if cost == best_cost { ties + 1 } else { 1 }
-        best_cost = cost
-        if rng.below(ties) == 0 { best = Layer { card: index, pose } }
-      }
-    })
-
-    layers.push(best)
-    open &= ~fits[best.card].solid[best.pose]
-    unused &= ~grid.only(best.card)
-  }
-
-  layers
-}
-
-// A fault costs 2. A cell that's left open costs 1 while a lower card may still get it right.
-inline fn Fit.cost(self, pose: Pose, open: Cells, share: Int, cards_below: Int) -> Int {
-  shown = (open & @solid[pose]).count_ones()
-  left = open.count_ones() - shown
-  faults =
-    (open & @wrong[pose]).count_ones() + max(share - shown, 0) + max(share * cards_below - left, 0)
-  2 * faults + (if cards_below == 0 { 2 * left } else { left })
 }

@@ -49,14 +49,6 @@ test "a search that a limit cuts short never says that it was exhaustive" (
   if findings.is_exhaustive { expect findings.stacks == all }
 }
 
-test "a near miss is the stack that's wrong in only one cell" (seed: Int) {
-  deck = [small_card("OOB.", "PPPP"), small_card("RG  ", "KK  ")]
-  fits = deck.map(piece => Fit.new(piece, small_paint("RGBY")))
-  var rng = random.new(seed)
-  layers = near_miss(model.two_by_two, fits, 2, 1, edit rng)
-  expect layers.map(layer => layer.label()) == ["B1", "A1"]
-}
-
 test "a plan has departures just when there's another answer" (world: SmallWorld) {
   (deck, picture) = world.deal()
   all = solve_deck(deck, picture, generous).stacks
