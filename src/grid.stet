@@ -15,6 +15,9 @@ pub type Cells = u64
 // to 7 it's first flipped from left to right, like a page, and then turned in the same way.
 pub type Pose = Int where 0 <= it < 8
 
+// A set of cells for each pose.
+pub type Lanes = [Cells; 8]
+
 const top_row: Cells = 0xff
 const left_column: Cells = 0x0101_0101_0101_0101
 

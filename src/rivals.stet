@@ -7,11 +7,8 @@ import ./card { Card }
 import ./draft { Draft, Prices }
 import ./grid { Cell }
 import ./paint { Color, Paint }
-import ./solver { Fit }
-import ./stack { CardIndex, Layer, Stack }
-
-// These searches only steer the changes. A challenge is judged by a much longer one.
-const quick_steps = 100
+import ./census { Census, Print }
+import ./stack { CardIndex, Layer }
 
 // A change that adds a rival is sometimes kept, since it may take two changes to remove one.
 const setback_chance = 0.1
@@ -20,27 +17,28 @@ const setback_chance = 0.1
 pub fn finish(take sketch: Draft, max_changes: Size, edit rng: Rng) -> List<Card> {
   require sketch.faults() == 0
 
-  var bench = Bench.new(sketch, edit rng), rivals = bench.rivals()
-  var best = bench.deck, fewest = rivals.size
+  size = sketch.size
+  var bench = Bench.new(sketch, edit rng)
+  var best = bench.census.prints, fewest = bench.census.count
   for _ in 0..max_changes {
-    rival = rng.choice(rivals) else break
-    layer = rival[rng.below(rival.size)]
-    size = bench.sketch.size
+    before = bench.census.count
+    if before == 0 { break }
+    rival = bench.census.rival(rng.below(before))
+    layer = rival.layer(rng.below(rival.size))
     cell = grid.cell_at(rng.below(size.height), rng.below(size.width))
     change: Change = if rng.chance(0.75) { :toggle } else { :repaint(Color.all[rng.below(8)]) }
     undo = bench.apply(layer, cell, change) else continue
-    remaining = bench.rivals()
-    added = remaining.size - rivals.size
+    added = bench.census.count - before
     if added > 0 and not rng.chance(setback_chance.powi(added)) {
-      _ = bench.apply(layer, cell, undo) else panic("a change couldn't be undone")
+      bench.undo(layer, cell, undo)
       continue
     }
 
-    rivals = remaining
-    if rivals.size < fewest { (best, fewest) = (bench.deck, rivals.size) }
+    bench.census.keep()
+    if bench.census.count < fewest { (best, fewest) = (bench.census.prints, bench.census.count) }
   }
 
-  best
+  best.map(print => print.card(size))
 }
 
 type Change = toggle | repaint(Color)
@@ -49,8 +47,7 @@ type Bench {
   sketch: Draft,
   prices: Prices = Prices.new(),
   decoys: List<[Paint; 2]>,  // what each card's front and back have where no answer needs them
-  deck: List<Card> = [],
-  fits: List<List<Fit>> = [],  // by picture, and then by card
+  census: Census,
 }
 
 // Decoys start as parts of real pictures, so that a visitor can't tell which cells matter.
@@ -59,9 +56,10 @@ fn Bench.new(take sketch: Draft, edit rng: Rng) -> Bench {
     any_picture(sketch, edit rng),
     any_picture(sketch, edit rng),
   ])
-  var bench = Bench { sketch, decoys }
-  bench.deck = List.filled_by(bench.decoys.size, index => bench.painted_card(index))
-  bench.fits = bench.sketch.goals.map(goal => bench.deck.map(piece => Fit.new(piece, goal.picture)))
+  var bench = Bench { census: Census.new(sketch), sketch, decoys }
+  bench.reprint_all()
+  bench.census.recount(bench.sketch)
+  bench.census.keep()
   bench
 }
 
@@ -74,11 +72,10 @@ fn any_picture(sketch: Draft, edit rng: Rng) -> Paint {
   }
 }
 
-simd fn Bench.painted_card(self, index: CardIndex) -> Card {
+inline fn Bench.print(self, index: CardIndex) -> Print {
   (front, claimed_front) = @sketch.face(index, false)
   (back, claimed_back) = @sketch.face(index, true)
-  Card {
-    size: @sketch.size,
+  Print {
     solid: @sketch.solid(index),
     front: front.over(@decoys[index][0], claimed_front),
     back: back.over(@decoys[index][1], claimed_back),
@@ -98,40 +95,34 @@ simd fn Bench.apply(edit self, layer: Layer, cell: Cell, change: Change) -> Chan
       @prices.load(edit @sketch, layer.card)
       if @prices.of(cell) > 0 { return none }
       @prices.finish(edit @sketch, grid.only(cell))
+      @reprint_all()
     }
     :repaint(color) => {
       edit decoy = @decoys[layer.card][Int(grid.is_flipped(layer.pose))]
       undo = :repaint(decoy.color(cell))
       decoy.set(cell, color)
+      @census.reprint(@sketch, layer.card, @print(layer.card))
     }
   }
 
-  @refresh()
+  if @census.has_changes() { @census.recount(@sketch) }
   undo
 }
 
-// A window decides which cells are needed on the cards under it, so any card may have changed.
-fn Bench.refresh(edit self) {
-  for index in 0..@deck.size {
-    piece = @painted_card(index)
-    if piece == @deck[index] { continue }
-    @deck[index] = piece
-    for i, goal in @sketch.goals { @fits[i][index] = Fit.new(piece, goal.picture) }
-  }
-}
-
-fn Bench.rivals(self) -> List<Stack> {
-  var found = List<Stack>()
-  for i, goal in @sketch.goals {
-    for layers in solver.departures(@sketch.size, @fits[i], goal.plan, quick_steps) {
-      if not is_turn_of(layers, goal.plan) { found.push(layers) }
+// Takes back the latest change, given what `apply` returned.
+simd fn Bench.undo(edit self, layer: Layer, cell: Cell, change: Change) {
+  match change {
+    :toggle => {
+      @prices.load(edit @sketch, layer.card)
+      @prices.finish(edit @sketch, grid.only(cell))
     }
+    :repaint(color) => @decoys[layer.card][Int(grid.is_flipped(layer.pose))].set(cell, color)
   }
 
-  found
+  @census.undo()
 }
 
-// If a picture looks the same when it's turned, so does its stack, and no change can prevent that.
-fn is_turn_of(layers: Stack, plan: Stack) -> Bool {
-  [0, 1, 2, 3].any(quarters => stack.turned(plan, quarters) == layers)
+// A window decides which cells are needed on the cards under it, so any card may have changed.
+simd fn Bench.reprint_all(edit self) {
+  for index in 0..@sketch.cards { @census.reprint(@sketch, index, @print(index)) }
 }

@@ -1,5 +1,9 @@
 import ./model
 import ./pictures
+import ./plain/anneal as plain_anneal
+import ./plain/rivals as plain
+import ./plain/solver as plain_solver
+import ./stack { Stack }
 
 // These pictures are small and alike, so one attempt can get stuck. The designer makes several, and
 // its tests expect it to get rid of every rival here.
@@ -16,18 +20,62 @@ test "it cuts down the rivals of small pictures that look alike, and keeps their
     < sketch.goals.sum(goal => model.answers(untouched, goal.picture).size)
 }
 
-test "what the solver is given follows every change" (seed: Int) {
+fn Bench.deck(self) -> List<Card> {
+  List.filled_by(@sketch.cards, index => @print(index).card(@sketch.size))
+}
+
+fn Bench.listed_rivals(self) -> List<Stack> {
+  List.filled_by(@census.count, number => {
+    rival = @census.rival(number)
+    List.filled_by(rival.size, level => rival.layer(level))
+  })
+}
+
+fn Bench.fresh_rivals(self) -> List<Stack> {
+  @sketch.goals.flat_map(goal => {
+    fits = @deck().map(piece => plain_solver.Fit.new(piece, goal.picture))
+    turns = [0, 1, 2, 3].map(quarters => stack.turned(goal.plan, quarters))
+    plain_solver.departures(@sketch.size, fits, goal.plan, 100)
+      .filter(other => not turns.has(other))
+  })
+}
+
+test "the census follows every change, and every undoing" (seed: Int, has_spare_cards: Bool) {
   gallery = model.noise(grid.Grid { width: 3, height: 3 }, 2, 0)
+  cards = if has_spare_cards { 26 } else { 3 }
   var rng = random.new(1)
-  var bench = Bench.new(anneal.anneal(gallery, 3, [2, 3], 20, edit rng), edit rng)
+  var bench = Bench.new(anneal.anneal(gallery, cards, [2, 3], 20, edit rng), edit rng)
   rng = random.new(seed)
   for _ in 0..20 {
-    layer = Layer { card: rng.below(3), pose: rng.below(8) }
+    layer = Layer { card: rng.below(cards), pose: rng.below(8) }
     cell = grid.cell_at(rng.below(3), rng.below(3))
-    _ = bench.apply(layer, cell, if rng.chance(0.5) { :toggle } else { :repaint(:red) })
-    for i, picture in gallery.pictures {
-      expect bench.fits[i]
-        == [0, 1, 2].map(index => Fit.new(bench.painted_card(index), picture.paint))
-    }
+    undo = bench.apply(layer, cell, if rng.chance(0.5) { :toggle } else { :repaint(:red) })
+    if undo is some(change) and rng.chance(0.3) { bench.undo(layer, cell, change) }
+    bench.census.keep()
+    expect bench.census.prints == List.filled_by(cards, index => bench.print(index))
+    expect bench.listed_rivals() == bench.fresh_rivals()
   }
+}
+
+test "a plan has rivals just when there's another answer that isn't a turn of it" (seed: Int) {
+  gallery = model.icons(grid.Grid { width: 3, height: 2 }, 1, seed)
+  var rng = random.new(seed)
+  sketch = anneal.anneal(gallery, 3, [2], 5, edit rng)
+  if sketch.faults() > 0 { return }
+  bench = Bench.new(sketch, edit rng)
+  turns = [0, 2].map(quarters => stack.turned(sketch.goals[0].plan, quarters))
+  others = model.answers(bench.deck(), gallery.pictures[0].paint).filter(one => not turns.has(one))
+  expect bench.listed_rivals().all(rival => others.has(rival))
+  expect (bench.census.count == 0) == others.is_empty()
+}
+
+test "it gives the plain version's deck, even where searches run out of steps" {
+  set_time_limit(120s)
+  (width, height, cards) = each((8, 8, 9), (6, 6, 26), (3, 3, 26), (2, 2, 17), (7, 2, 8))
+  gallery = model.icons(grid.Grid { width, height }, 4, 1)
+  depths: List<draft.Depth> = [2, 2, 3, min(width * height / 2, 5)]
+  var rng = random.new(1), plain_rng = random.new(1)
+  deck = finish(anneal.anneal(gallery, cards, depths, 20, edit rng), 200, edit rng)
+  expected = plain_anneal.anneal(gallery, cards, depths, 20, edit plain_rng)
+  expect deck == plain.finish(expected, 200, edit plain_rng) and rng.next() == plain_rng.next()
 }

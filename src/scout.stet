@@ -5,12 +5,10 @@
 import masks
 import random { Rng }
 import ./draft { Depth, Draft, max_depth }
-import ./grid { Cells, Grid }
+import ./grid { Cells, Grid, Lanes }
 import ./paint { Paint }
 import ./row { Route, Row }
 import ./stack { CardIndex, Layer, Stack, max_cards }
-
-type Lanes = [Cells; 8]
 
 // The first four lanes have the card's front, and the others its back.
 type Look { planes: [Lanes; 3] = [[0; 8]; 3], claimed: Lanes = [0; 8] }

@@ -56,30 +56,6 @@ pub fn solve(size: Grid, fits: [Fit], limits: Limits) -> Findings {
   search.findings
 }
 
-// Returns stacks other than the plan that show the picture: one for each way of first leaving the
-// plan, if it's found within `steps`. Those are few even when the stacks are countless, as they are
-// if several spare cards fit in any order.
-pub simd fn departures(size: Grid, fits: [Fit], plan: [Layer], steps: Int) -> List<Stack> {
-  require fits.size <= max_cards
-
-  var search = Search { fits, limits: Limits { stacks: 1, steps } }, found = List<Stack>()
-  var open = size.cells(), unused = (u64(1) << fits.size) - 1
-  for planned in plan {
-    each_layer_under(fits, open, unused, layer => {
-      if layer == planned { return }
-      search.findings = Findings {}
-      search.lay(layer, open, unused)
-      if search.findings.stacks.pop() is some(layers) { found.push(layers) }
-    })
-
-    search.laid.push(planned)
-    open &= ~fits[planned.card].solid[planned.pose]
-    unused &= ~grid.only(planned.card)
-  }
-
-  found
-}
-
 type Search { fits: [Fit], limits: Limits, laid: Stack = [], findings: Findings = Findings {} }
 
 // Tries every way to cover the open cells with the cards that have a bit in `unused`.

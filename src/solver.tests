@@ -48,12 +48,3 @@ test "a search that a limit cuts short never says that it was exhaustive" (
   expect findings.stacks.all(layers => all.has(layers) and layers.size <= cards)
   if findings.is_exhaustive { expect findings.stacks == all }
 }
-
-test "a plan has departures just when there's another answer" (world: SmallWorld) {
-  (deck, picture) = world.deal()
-  all = solve_deck(deck, picture, generous).stacks
-  plan = all.last() else return
-  others = departures(deck[0].size, deck.map(piece => Fit.new(piece, picture)), plan, 1000)
-  expect others.is_empty() == (all.size == 1)
-  expect others.all(layers => all.has(layers) and layers != plan)
-}
