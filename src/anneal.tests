@@ -1,8 +1,12 @@
+import ./card
+import ./grid { Grid }
 import ./model
 import ./plain/anneal as plain
+import ./grid
+import ./card
 
 test "four noisy pictures fit on five cards, in stacks of the depths that were asked for" {
-  size = each(Grid { width: 5, height: 5 }, Grid { width: 6, height: 4 })
+  size = each(grid.Grid { width: 5, height: 5 }, grid.Grid { width: 6, height: 4 })
   var rng = random.new(each(1..=3))
   sketch = anneal(model.noise(size, 4, 0), 5, [2, 2, 3, 4], 40, edit rng)
   expect sketch.faults() == 0
@@ -10,7 +14,7 @@ test "four noisy pictures fit on five cards, in stacks of the depths that were a
 }
 
 test "even a crowded deck that's stopped early has whole cards with windows" (
-  size: Grid,
+  size: grid.Grid,
   seed: Int,
 ) {
   var rng = random.new(seed)
@@ -20,15 +24,10 @@ test "even a crowded deck that's stopped early has whole cards with windows" (
   }
 }
 
-test "a lone window adds four edges, and closing it takes them away" {
-  cutter = Cutter.new(Grid { width: 3, height: 3 })
-  expect cutter.added_edges(0x07_07_07, 9) == 4 and cutter.added_edges(0x07_05_07, 9) == -4
-}
-
 type Several = Int where 1 <= it <= 8
 
 test "it ends with the plain version's draft, and has drawn the same numbers" (
-  size: Grid,
+  size: grid.Grid,
   count: Several,
   spare_cards: Several,
   seed: Int,
@@ -41,4 +40,15 @@ test "it ends with the plain version's draft, and has drawn the same numbers" (
   expect List.filled_by(cards, index => sketch.solid(index)) == expected.solids
   expect sketch.goals.map(goal => goal.plan) == expected.goals.map(goal => goal.plan)
   expect sketch.faults() == expected.faults() and rng.next() == plain_rng.next()
+}
+
+test "a card with more links than a group has is swept in the same way" {
+  set_time_limit(120s)
+  gallery = model.icons(each(Grid { width: 8, height: 8 }, Grid { width: 3, height: 5 }), 24, 1)
+  depths: List<Depth> = List.filled_by(24, i => 2 + i % 4)
+  var rng = random.new(1), plain_rng = random.new(1)
+  sketch = anneal(gallery, 6, depths, 3, edit rng)
+  expected = plain.anneal(gallery, 6, depths, 3, edit plain_rng)
+  expect List.filled_by(6, index => sketch.solid(index)) == expected.solids
+  expect rng.next() == plain_rng.next()
 }

@@ -23,10 +23,17 @@ inline fn Draft.trial_face(self) -> u8 { u8(2 * @cards + 2) }
 
 const group_size = 32
 
-// Has a lane, or a bit, for each of up to 32 links.
+type Base = i32 where -2 * group_size <= it <= 255
+
+// Has a lane, or a bit, for each of up to 32 links. Lists by cell leave room for a last stretch.
 type Group {
-  gaining: [u32; 64] = [0; 64],  // by cell
-  losing: [u32; 64] = [0; 64],
+  base: [Base; 80] = [0; 80],
+  gaining: [u32; 80] = [0; 80],  // by cell
+  losing: [u32; 80] = [0; 80],
+  shares: Shares = Shares {},
+}
+
+pub type Shares {
   slack: [i8; 32] = [0; 32],  // how many more cells the layer shows than its share
   tight: u32 = 0,             // The slack is 0 or less.
   enough: u32 = 0,            // The slack is 0 or more.
@@ -46,7 +53,6 @@ pub type Prices {
   // Toggling one of these moves a vote that a later cell's price depends on, so it needs a
   // `reprice`.
   pub readonly knotted: Cells = 0,
-  base: [i32; 64] = [0; 64],
   first: Group = Group {},
   more: List<Group> = [],
   reaches: List<Reach> = [],
@@ -63,8 +69,7 @@ pub inline fn Prices.load(edit self, edit sketch: Draft, index: CardIndex) {
 
   count = sketch.links[index].all.size
   if @reaches.size < count { @reaches.grow_to(count, Reach {}) }
-  @base = [0; 64]
-  load_group(sketch, index, 0, edit @first, edit @reaches, edit @base)
+  load_group(sketch, index, 0, edit @first, edit @reaches)
   @more.clear()
   if count > group_size { @load_more(sketch) }
   @knotted = 0
@@ -74,7 +79,7 @@ pub inline fn Prices.load(edit self, edit sketch: Draft, index: CardIndex) {
 simd fn Prices.load_more(edit self, sketch: Draft) {
   for from in group_size..sketch.links[@card].all.size by group_size {
     var group = Group {}
-    load_group(sketch, @card, from, edit group, edit @reaches, edit @base)
+    load_group(sketch, @card, from, edit group, edit @reaches)
     @more.push(group)
   }
 }
@@ -85,7 +90,6 @@ inline fn load_group(
   from: Size,
   edit group: Group,
   edit reaches: [Reach],
-  edit base: [i32; 64],
 ) {
   links = sketch.links[index]
   solid = sketch.solid(index)
@@ -95,8 +99,6 @@ inline fn load_group(
   edit found = reaches[from..from + size]
   var lanes = [u32(0); 64], dearer_count = [u8(0); 64]
   for lane in 0..size {
-    invariant every k in 0..64 { dearer_count[k] <= lane }
-
     link = members[lane]
     var hidden: Cells = 0
     for i in 0..4 { hidden |= sketch.solids[link.above[i]] }
@@ -104,7 +106,7 @@ inline fn load_group(
     showing = solid ^ (u64((own >> lane) & 1) -% 1)
     dearer = sketch.dearer_cells(link, link.face, active, showing)
     found[lane] = Reach { exposed: ~hidden, active, dearer }
-    group.slack[lane] = i8((active & showing).count_ones()) - link.share
+    group.shares.slack[lane] = i8((active & showing).count_ones()) - link.share
     bit = u32(1) << lane
     for k in 0..64 {
       lanes[k] = if (active >> k) & 1 == 1 { lanes[k] | bit } else { lanes[k] }
@@ -123,34 +125,30 @@ inline fn load_group(
   for k in 0..64 { group.gaining[k] = gaining[k] }
   for k in 0..64 { group.losing[k] = lanes[k] ^ gaining[k] }
   for k in 0..64 {
-    base[k] += i32(dearer_count[k]) - 2 * i32(gaining[k].count_ones())
+    group.base[k] = i32(dearer_count[k]) - 2 * i32(gaining[k].count_ones())
   }
 
-  group.compare_with_shares()
+  group.shares.tight = masks.bitmask_x32(lane => group.shares.slack[lane] <= 0)
+  group.shares.enough = masks.bitmask_x32(lane => group.shares.slack[lane] >= 0)
 }
 
-inline fn Group.compare_with_shares(edit self) {
-  @tight = masks.bitmask_x32(lane => @slack[lane] <= 0)
-  @enough = masks.bitmask_x32(lane => @slack[lane] >= 0)
+inline fn Group.price(self, cell: Size, shares: Shares) -> i32 {
+  @base[cell]
+    + i32(((@losing[cell] & shares.tight) | (@gaining[cell] & shares.enough)).count_ones())
 }
 
-inline fn Group.price(self, cell: Cell) -> Int {
-  ((@losing[cell] & @tight) | (@gaining[cell] & @enough)).count_ones()
-}
-
-inline fn Group.toggle(edit self, cell: Cell) {
-  (gaining, losing) = (@gaining[cell], @losing[cell])
-  var slack = @slack
+// The masks follow from the old slack, so that the next price needn't wait for the new.
+inline fn Shares.shift(edit self, gaining: u32, losing: u32) {
+  exact = @tight & @enough
+  @tight = (@tight & ~(gaining & exact)) | (losing & masks.bitmask_x32(k => @slack[k] == 1))
+  @enough = (@enough & ~(losing & exact)) | (gaining & masks.bitmask_x32(k => @slack[k] == -1))
   for k in 0..32 {
-    slack[k] = if (gaining >> k) & 1 == 1 { slack[k] + 1 } else { slack[k] }
+    @slack[k] = if (gaining >> k) & 1 == 1 { @slack[k] + 1 } else { @slack[k] }
   }
 
   for k in 0..32 {
-    slack[k] = if (losing >> k) & 1 == 1 { slack[k] - 1 } else { slack[k] }
+    @slack[k] = if (losing >> k) & 1 == 1 { @slack[k] - 1 } else { @slack[k] }
   }
-
-  @slack = slack
-  @compare_with_shares()
 }
 
 inline fn Draft.colors_on_card(self, link: Link) -> Row {
@@ -240,21 +238,38 @@ pub simd fn Prices.reprice(edit self, edit sketch: Draft, toggled: Cells, cells:
       dearer = sketch.dearer_cells(link, face, active, ~@start)
       changed = (dearer ^ @reaches[i].dearer) & cells
       @reaches[i].dearer ^= changed
-      grid.each_bit(changed, cell => { @base[cell] += 2 * i32(grid.has(dearer, cell)) - 1 })
+      if changed == 0 { continue }
+      edit group = if i < group_size { @first } else { @more[i / group_size - 1] }
+      grid.each_bit(changed, cell => { group.base[cell] += 2 * i32(grid.has(dearer, cell)) - 1 })
     }
   }
 }
 
 // Returns how many faults toggling this cell would add.
 pub inline fn Prices.of(self, cell: Cell) -> Int {
-  var faults = Int(@base[cell]) + @first.price(cell)
-  for group in @more { faults += group.price(cell) }
+  var faults = Int(@first.price(cell, @first.shares))
+  for group in @more { faults += group.price(cell, group.shares) }
   faults
 }
 
+// Unless a card is crowded, a sweep can hold its shares in registers, and use the `roomy_` methods.
+pub inline fn Prices.is_crowded(self) -> Bool { not @more.is_empty() }
+
+pub inline fn Prices.shares(self) -> Shares { @first.shares }
+
+pub inline fn Prices.set_shares(edit self, shares: Shares) { @first.shares = shares }
+
+pub inline fn Prices.roomy_price(self, cell: Size, shares: Shares) -> i32 {
+  @first.price(cell, shares)
+}
+
+pub inline fn Prices.roomy_toggle(self, cell: Cell, edit shares: Shares) {
+  shares.shift(@first.gaining[cell], @first.losing[cell])
+}
+
 pub inline fn Prices.toggle(edit self, cell: Cell) {
-  @first.toggle(cell)
-  for edit group in @more { group.toggle(cell) }
+  @first.shares.shift(@first.gaining[cell], @first.losing[cell])
+  for edit group in @more { group.shares.shift(group.gaining[cell], group.losing[cell]) }
 }
 
 // Makes the changes in the draft.

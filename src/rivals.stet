@@ -2,7 +2,7 @@
 // stacks other than the planned one that show a picture. The solver finds a rival, one of that
 // stack's cards is changed, and the solver's new count decides whether the change is kept.
 import random { Rng }
-import ./anneal { Cutter }
+import ./cutter { Cutter }
 import ./card { Card }
 import ./draft { Draft, Prices }
 import ./grid { Cell }
@@ -47,6 +47,7 @@ type Bench {
   sketch: Draft,
   prices: Prices = Prices.new(),
   decoys: List<[Paint; 2]>,  // what each card's front and back have where no answer needs them
+  cutter: Cutter,
   census: Census,
 }
 
@@ -56,7 +57,7 @@ fn Bench.new(take sketch: Draft, edit rng: Rng) -> Bench {
     any_picture(sketch, edit rng),
     any_picture(sketch, edit rng),
   ])
-  var bench = Bench { census: Census.new(sketch), sketch, decoys }
+  var bench = Bench { census: Census.new(sketch), cutter: Cutter.new(sketch.size), sketch, decoys }
   bench.reprint_all()
   bench.census.recount(bench.sketch)
   bench.census.keep()
@@ -88,9 +89,7 @@ simd fn Bench.apply(edit self, layer: Layer, cell: Cell, change: Change) -> Chan
   var undo = change
   match change {
     :toggle => {
-      if not Cutter.new(@sketch.size).allows(@sketch.solid(layer.card) ^ grid.only(cell)) {
-        return none
-      }
+      if not @cutter.allows_toggle(@sketch.solid(layer.card), cell) { return none }
 
       @prices.load(edit @sketch, layer.card)
       if @prices.of(cell) > 0 { return none }

@@ -1,3 +1,4 @@
+import ./anneal
 import ./model
 import ./pictures
 import ./plain/anneal as plain_anneal
