@@ -9,7 +9,7 @@ import ./paint { Paint }
 import ./pictures { Gallery }
 import ./row { Route, Routes, Row }
 import ./stack { CardIndex, Layer, Stack, max_cards }
-import ./tally { Tallies }
+import ./tally { Face, Tallies }
 
 part prices
 
@@ -22,13 +22,14 @@ pub type Draft {
   pub readonly cards: Int where 0 <= it <= max_cards,
   pub readonly goals: List<Goal>,
   pub readonly routes: Routes,
+  colors: List<Row>,     // by picture
   solids: [Cells; 256],  // by `slot`
   tallies: Tallies,      // by `face_number`, and then some spare faces for working out prices
   links: List<Links>,    // by card
 }
 
 // A picture that has no plan yet casts no votes.
-pub type Goal { pub readonly picture: Paint, pub readonly plan: Stack = [], colors: Row }
+pub type Goal { pub readonly picture: Paint, pub readonly plan: Stack = [] }
 
 // Where `solids` has a card's solid cells in some pose. Two more slots have no cells and all cells.
 inline fn slot(index: CardIndex, pose: Pose) -> u8 { u8(8 * index + pose) }
@@ -36,9 +37,9 @@ inline fn slot(index: CardIndex, pose: Pose) -> u8 { u8(8 * index + pose) }
 const empty_slot: u8 = 254
 const full_slot: u8 = 255
 
-inline fn face_number(index: CardIndex, is_back: Bool) -> u8 { u8(2 * index + Int(is_back)) }
+inline fn face_number(index: CardIndex, is_back: Bool) -> Face { u8(2 * index + Int(is_back)) }
 
-inline fn face_of(layer: Layer) -> u8 { face_number(layer.card, grid.is_flipped(layer.pose)) }
+inline fn face_of(layer: Layer) -> Face { face_number(layer.card, grid.is_flipped(layer.pose)) }
 
 // A card earns its place in a stack by showing at least half of an even split of the picture.
 pub fn fair_share(size: Grid, depth: Depth) -> Int { size.area().ceil_div(2 * depth) }
@@ -47,10 +48,8 @@ pub fn Draft.new(gallery: Gallery, solids: [Cells]) -> Draft {
   var sketch = Draft {
     size: gallery.size,
     cards: solids.size,
-    goals: gallery.pictures.map(one => Goal {
-      picture: one.paint,
-      colors: row.colors_of(one.paint),
-    }),
+    goals: gallery.pictures.map(one => Goal { picture: one.paint }),
+    colors: gallery.pictures.map(one => row.colors_of(one.paint)),
     routes: Routes.new(gallery.size),
     solids: [0; 256],
     tallies: Tallies.new(2 * solids.size + spare_faces, gallery.pictures.size),
@@ -82,9 +81,9 @@ pub inline fn Draft.face(self, index: CardIndex, is_back: Bool) -> (Paint, Cells
 // show its share. A draft with no faults shows every picture by its plan.
 pub simd fn Draft.faults(self) -> Int {
   var total = 0
-  for goal in @goals {
+  for index, goal in @goals {
     if goal.plan.is_empty() { continue }
-    total += @plan_faults(goal.colors, goal.plan, face => @tallies.first_winners(face))
+    total += @plan_faults(@colors[index], goal.plan, face => @tallies.first_winners(face))
   }
 
   total
@@ -92,10 +91,10 @@ pub simd fn Draft.faults(self) -> Int {
 
 // Returns the faults that a plan would add, for a picture that casts no votes at present.
 pub inline fn Draft.faults_with(self, index: Size, plan: [Layer]) -> Int {
-  @plan_faults(@goals[index].colors, plan, face => @tallies.winners[face])
+  @plan_faults(@colors[index], plan, face => @tallies.winners(face))
 }
 
-inline fn Draft.plan_faults(self, colors: Row, plan: [Layer], winners: fn(u8) -> Row) -> Int {
+inline fn Draft.plan_faults(self, colors: Row, plan: [Layer], winners: fn(Face) -> Row) -> Int {
   share = fair_share(@size, plan.size)
   var open = @solids[full_slot], total = 0
   for layer in plan {
@@ -121,7 +120,7 @@ pub inline fn Draft.set_plan(edit self, index: Size, plan: [Layer]) {
 inline fn Draft.vote(edit self, index: Size, withdrawn: Cells) {
   var open = @solids[full_slot]
   for layer in @goals[index].plan {
-    colors = row.moved(row.within(@goals[index].colors, open), @routes.undoing[layer.pose])
+    colors = row.moved(row.within(@colors[index], open), @routes.undoing[layer.pose])
     @tallies.cast(face_of(layer), colors, withdrawn)
     open &= ~@solid(layer.card, layer.pose)
   }
@@ -131,7 +130,7 @@ inline fn Draft.vote(edit self, index: Size, withdrawn: Cells) {
 // below that. Its slots and its `route` bring other cards into line with that card.
 type Link {
   goal: u32,
-  face: u8,
+  face: Face,
   pose: u8 where it < 8,   // of the card, in the plan
   route: u8 where it < 8,  // the layer's pose as seen from the card
   share: i8,

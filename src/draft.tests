@@ -78,9 +78,8 @@ fn compare_with_plain_draft(gallery: Gallery, seed: Int) {
 
   for index in 0..5 {
     prices.load(edit sketch, index)
-    var toggled: Cells = 0, remaining = gallery.size.cells()
+    var toggled: Cells = 0
     grid.each_bit(gallery.size.cells(), cell => {
-      remaining &= ~grid.only(cell)
       before = expected.faults()
       expected.toggle(index, cell)
       expect prices.of(cell) == expected.faults() - before
@@ -91,7 +90,7 @@ fn compare_with_plain_draft(gallery: Gallery, seed: Int) {
 
       toggled |= grid.only(cell)
       prices.toggle(cell)
-      if grid.has(prices.knotted, cell) { prices.reprice(edit sketch, toggled, remaining) }
+      if grid.has(prices.knotted, cell) { prices.reprice(edit sketch, toggled, cell) }
     })
 
     prices.finish(edit sketch, toggled)

@@ -17,9 +17,9 @@ import ./grid { Cell }
 const spare_faces = 3
 
 // While a card is priced, these have just one winner in each cell of its front and back.
-inline fn Draft.own_face(self, is_back: Bool) -> u8 { u8(2 * @cards + Int(is_back)) }
+inline fn Draft.own_face(self, is_back: Bool) -> Face { u8(2 * @cards + Int(is_back)) }
 
-inline fn Draft.trial_face(self) -> u8 { u8(2 * @cards + 2) }
+inline fn Draft.trial_face(self) -> Face { u8(2 * @cards + 2) }
 
 const group_size = 32
 
@@ -41,9 +41,10 @@ pub type Shares {
 
 // The cells of the card that concern one link.
 type Reach {
-  exposed: Cells = 0,  // No other card hides the layer there, and its votes have yet to be moved.
-  active: Cells = 0,   // It would gain or lose these.
-  dearer: Cells = 0,   // It would lose a right cell, or gain a wrong one.
+  exposed: Cells = 0,   // No other card hides the layer there, and its votes have yet to be moved.
+  active: Cells = 0,    // It would gain or lose these.
+  dearer: Cells = 0,    // It would lose a right cell, or gain a wrong one.
+  clashing: Cells = 0,  // An earlier link of its knot would move a vote in the same place.
 }
 
 // A sweep is a `load`, then `of` and perhaps `toggle` for each cell in order, and then `finish`.
@@ -53,6 +54,7 @@ pub type Prices {
   // Toggling one of these moves a vote that a later cell's price depends on, so it needs a
   // `reprice`.
   pub readonly knotted: Cells = 0,
+  knotted_by_knot: [Cells; 2 * max_cards] = [0; 2 * max_cards],
   first: Group = Group {},
   more: List<Group> = [],
   reaches: List<Reach> = [],
@@ -105,7 +107,7 @@ inline fn load_group(
     active = ~hidden & sketch.solids[link.solid]
     showing = solid ^ (u64((own >> lane) & 1) -% 1)
     dearer = sketch.dearer_cells(link, link.face, active, showing)
-    found[lane] = Reach { exposed: ~hidden, active, dearer }
+    (found[lane].exposed, found[lane].active, found[lane].dearer) = (~hidden, active, dearer)
     group.shares.slack[lane] = i8((active & showing).count_ones()) - link.share
     bit = u32(1) << lane
     for k in 0..64 {
@@ -152,12 +154,12 @@ inline fn Shares.shift(edit self, gaining: u32, losing: u32) {
 }
 
 inline fn Draft.colors_on_card(self, link: Link) -> Row {
-  row.moved(@goals[link.goal].colors, @routes.undoing[link.pose])
+  row.moved(@colors[link.goal], @routes.undoing[link.pose])
 }
 
-inline fn Draft.dearer_cells(self, link: Link, face: u8, active: Cells, showing: Cells) -> Cells {
+inline fn Draft.dearer_cells(self, link: Link, face: Face, active: Cells, showing: Cells) -> Cells {
   colors = @colors_on_card(link)
-  winners = row.moved(@tallies.winners[face], @routes.placing[link.route])
+  winners = row.moved(@tallies.winners(face), @routes.placing[link.route])
   var apart = [u8(0); 64]
   for k in 0..64 {
     apart[k] = if (showing >> k) & 1 == 1 { winners[k] ^ colors[k] } else { winners[k] & colors[k] }
@@ -166,7 +168,7 @@ inline fn Draft.dearer_cells(self, link: Link, face: u8, active: Cells, showing:
   active & masks.bitmask_x64(k => apart[k] == 0)
 }
 
-inline fn Draft.move_votes(edit self, link: Link, face: u8, cells: Cells) {
+inline fn Draft.move_votes(edit self, link: Link, face: Face, cells: Cells) {
   colors = row.moved(row.within(@colors_on_card(link), cells), @routes.undoing[link.route])
   @tallies.cast(face, colors, ~@solids[link.mirror])
 }
@@ -181,67 +183,75 @@ fn numbered() -> Row {
 
 // Finds the knotted cells, and mends the price of any cell that moves several votes in one place.
 simd fn Prices.load_knots(edit self, edit sketch: Draft) {
-  var clashing: Cells = 0, knotted: Cells = 0
-  links = sketch.links[@card]
-  for knot in links.knots {
-    var latest = [u8(0); 64], taken = [Cells(0); 8]
-    for i in knot.start..knot.end {
-      (route, active) = (links.all[i].route, @reaches[i].active)
-      numbers = row.moved(row.within(cell_numbers, active), sketch.routes.undoing[route])
+  for n in 0..sketch.links[@card].knots.size {
+    knot = sketch.links[@card].knots[n]
+    links = sketch.links[@card].all[knot.start..knot.end]
+    edit reaches = @reaches[knot.start..knot.end]
+    var latest = [u8(0); 64], taken = [Cells(0); 8], clashing: Cells = 0, knotted: Cells = 0
+    for i, link in links {
+      active = reaches[i].active
+      numbers = row.moved(row.within(cell_numbers, active), sketch.routes.undoing[link.route])
       for k in 0..64 { latest[k] = max(latest[k], numbers[k]) }
-      clashing |= taken[route] & active
-      for k in 0..8 { taken[k] |= sketch.routes.agreeing[route][k] & active }
+      reaches[i].clashing = taken[link.route] & active
+      clashing |= taken[link.route] & active
+      for k in 0..8 { taken[k] |= sketch.routes.agreeing[link.route][k] & active }
     }
 
-    for i in knot.start..knot.end {
-      last = row.moved(latest, sketch.routes.placing[links.all[i].route])
-      knotted |= @reaches[i].active & masks.bitmask_x64(k => last[k] > cell_numbers[k])
+    for i, link in links {
+      last = row.moved(latest, sketch.routes.placing[link.route])
+      knotted |= reaches[i].active & masks.bitmask_x64(k => last[k] > cell_numbers[k])
     }
+
+    @knotted_by_knot[n] = knotted
+    @knotted |= knotted
+    if clashing != 0 { @reprice_knot(edit sketch, knot, clashing) }
   }
-
-  @knotted = knotted
-  if clashing != 0 { @reprice(edit sketch, 0, clashing) }
 }
 
-// Moves the toggled cells' votes on the faces that several links share, and prices some other cells
-// again. If one cell moves several votes in the same place, they're tried in turn on a spare face.
-pub simd fn Prices.reprice(edit self, edit sketch: Draft, toggled: Cells, cells: Cells) {
+// After a knotted cell is toggled, this moves the votes in its knots, and prices later cells again.
+pub simd fn Prices.reprice(edit self, edit sketch: Draft, toggled: Cells, cell: Cell) {
   for n in 0..sketch.links[@card].knots.size {
-    Knot { start, end } = sketch.links[@card].knots[n]
-    if toggled != 0 {
-      for i in start..end {
-        link = sketch.links[@card].all[i]
-        sketch.move_votes(link, link.face, @reaches[i].exposed & toggled)
-        @reaches[i].exposed &= ~toggled
-      }
-    }
-
-    var taken = [Cells(0); 8], tried = start
-    for i in start..end {
+    if not grid.has(@knotted_by_knot[n], cell) { continue }
+    knot = sketch.links[@card].knots[n]
+    for i in knot.start..knot.end {
       link = sketch.links[@card].all[i]
-      active = @reaches[i].active & cells
-      if link.route != sketch.links[@card].all[max(i - 1, start)].route { tried = start }
-      var face = link.face
-      if taken[link.route] & active != 0 {
-        face = sketch.trial_face()
-        if tried == start { sketch.tallies.copy_face(link.face, face) }
-        for j in tried..i {
-          earlier = sketch.links[@card].all[j]
-          same = sketch.routes.agreeing[link.route][earlier.route]
-          sketch.move_votes(earlier, face, @reaches[j].active & cells & same)
-        }
+      sketch.move_votes(link, link.face, @reaches[i].exposed & toggled)
+      @reaches[i].exposed &= ~toggled
+    }
 
-        tried = i
+    @reprice_knot(edit sketch, knot, u64.max_value() <<% cell <<% 1)
+  }
+}
+
+// If one cell would move several votes in the same place, they're tried in turn on a spare face.
+// Links with the same route clash in the same cells, so each carries on from the last one's trial.
+inline fn Prices.reprice_knot(edit self, edit sketch: Draft, knot: Knot, cells: Cells) {
+  var tried = knot.start, tried_route = 8
+  for i in knot.start..knot.end {
+    link = sketch.links[@card].all[i]
+    var face = link.face
+    if @reaches[i].clashing & cells != 0 {
+      face = sketch.trial_face()
+      if link.route != tried_route {
+        sketch.tallies.copy_face(link.face, face)
+        (tried, tried_route) = (knot.start, link.route)
       }
 
-      for k in 0..8 { taken[k] |= sketch.routes.agreeing[link.route][k] & active }
-      dearer = sketch.dearer_cells(link, face, active, ~@start)
-      changed = (dearer ^ @reaches[i].dearer) & cells
-      @reaches[i].dearer ^= changed
-      if changed == 0 { continue }
-      edit group = if i < group_size { @first } else { @more[i / group_size - 1] }
-      grid.each_bit(changed, cell => { group.base[cell] += 2 * i32(grid.has(dearer, cell)) - 1 })
+      for j in tried..i {
+        earlier = sketch.links[@card].all[j]
+        same = sketch.routes.agreeing[link.route][earlier.route]
+        sketch.move_votes(earlier, face, @reaches[j].active & cells & same)
+      }
+
+      tried = i
     }
+
+    dearer = sketch.dearer_cells(link, face, @reaches[i].active, ~@start)
+    changed = (dearer ^ @reaches[i].dearer) & cells
+    if changed == 0 { continue }
+    @reaches[i].dearer ^= changed
+    edit group = if i < group_size { @first } else { @more[i / group_size - 1] }
+    grid.each_bit(changed, cell => { group.base[cell] += 2 * i32(grid.has(dearer, cell)) - 1 })
   }
 }
 

@@ -71,7 +71,7 @@ pub simd fn Sweeper.sweep(edit self, edit sketch: Draft, index: CardIndex, edit 
   loop {
     (solid, next) = @walk(solid, next, edit rolls)
     if next == 64 { break }
-    @prices.reprice(edit sketch, solid ^ start, @cutter.cells & (u64.max_value() <<% next))
+    @prices.reprice(edit sketch, solid ^ start, next - 1)
   }
 
   @prices.finish(edit sketch, solid ^ start)
@@ -79,17 +79,15 @@ pub simd fn Sweeper.sweep(edit self, edit sketch: Draft, index: CardIndex, edit 
 
 // This is the whole rule, which `walk` only speeds up.
 simd fn Sweeper.sweep_cell_by_cell(edit self, edit sketch: Draft, start: Cells, edit rolls: Dice) {
-  var solid = start, remaining = @cutter.cells
-  while remaining != 0 {
-    cell = remaining.trailing_zeros()
-    remaining &= remaining - 1
+  var solid = start
+  grid.each_bit(copy @cutter.cells, cell => {
     cost = fault_cost * @prices.of(cell) + @added_edges(solid, cell)
     if rolls.accepts(cost) and @cutter.allows_toggle(solid, cell) {
       solid ^= grid.only(cell)
       @prices.toggle(cell)
-      if grid.has(@prices.knotted, cell) { @prices.reprice(edit sketch, solid ^ start, remaining) }
+      if grid.has(@prices.knotted, cell) { @prices.reprice(edit sketch, solid ^ start, cell) }
     }
-  }
+  })
 
   @prices.finish(edit sketch, solid ^ start)
 }

@@ -20,7 +20,7 @@ test "it finds the winners that plain counts do" (seed: Int, voters: u8) {
   first = tallies.first_winners(1)
   for cell, votes in counts {
     most = votes.max() else panic("there are eight colors")
-    expect tallies.winners[1][cell]
+    expect tallies.winners(1)[cell]
       == u8([0, 1, 2, 3, 4, 5, 6, 7].sum(n => Int(votes[n] == most) << n))
     expect votes.find(most) == first[cell].trailing_zeros() and first[cell].count_ones() == 1
     expect (tallies.voted(1) >> cell) & 1 == u64(most > 0)
