@@ -10,7 +10,7 @@
 import masks
 import ./card { Card }
 import ./draft { Draft, Goal }
-import ./grid { Cells, Grid, Lanes }
+import ./grid { Cells, Grid, Lanes, Pose }
 import ./paint { Paint }
 import ./stack { CardIndex, Layer, max_cards }
 
@@ -45,6 +45,10 @@ inline fn Views.new(print: Print, sketch: Draft) -> Views {
   }
 
   views
+}
+
+inline fn Views.paint(self, pose: Pose) -> Paint {
+  Paint { planes: [@planes[0][pose], @planes[1][pose], @planes[2][pose]] }
 }
 
 inline fn Views.wrong(self, picture: Paint) -> Lanes {
@@ -130,6 +134,7 @@ pub inline fn Census.reprint(edit self, sketch: Draft, index: CardIndex, print: 
 simd fn Census.replace_card(edit self, sketch: Draft, index: CardIndex, print: Print) {
   after = Views.new(print, sketch)
   before = replace(edit @views[index], after)
+  @search.swap_views(index, before, after)
   @replaced.push(Replaced { index, print: replace(edit @prints[index], print), views: before })
   for i, goal in sketch.goals {
     edit entry = @entries[i]
@@ -169,7 +174,7 @@ pub simd fn Census.recount(edit self, sketch: Draft) {
     entry.is_stale = false
     @searched.push(i)
     swap(edit entry.trail, edit entry.spare)
-    @search.list_rivals(@views, goal, sketch.size.cells(), edit entry.trail)
+    @search.list_rivals(sketch, goal, edit entry.trail)
     @count += entry.trail.rivals.size - entry.spare.rivals.size
   }
 }
@@ -179,9 +184,10 @@ pub fn Census.keep(edit self) {
   @searched.clear()
 }
 
-pub fn Census.undo(edit self) {
+pub simd fn Census.undo(edit self) {
   while @replaced.pop() is some(card) {
     @prints[card.index] = card.print
+    @search.swap_views(card.index, @views[card.index], card.views)
     @views[card.index] = card.views
   }
 
@@ -192,63 +198,78 @@ pub fn Census.undo(edit self) {
   }
 }
 
-// A set of layers, with bit 8 * card + pose for each.
-type Layers = [u64; 4]
+// A set of layers, with a byte for each card and a bit for each pose.
+type Layers = [u8; 32]
 
-// The items are numbered 8 * card + pose. Those beyond the deck cover nothing.
+// Which layers cover one cell of a picture, and which of those show each color there.
+type Spot { solid: Layers = [0; 32], showing: [Layers; 8] = [[0; 32]; 8] }
+
+type ColorNumber = u8 where it < 8
+
 type Search {
-  solid: [Cells; 256] = [0; 256],
-  wrong: [Cells; 256] = [0; 256],
-  cards: Int where 0 <= it <= max_cards = 0,
+  spots: Box<[Spot; 65]> = Box.of([Spot {}; 65]),  // by cell, and then an empty one
+  solids: [Cells; 256] = [0; 256],                 // by 8 * card + pose
+  colors: [ColorNumber; 65] = [0; 65],             // the numbers of the picture's colors
   laid: Rival = Rival {},
   steps: Int = 0,
 }
 
-inline fn Search.list_rivals(
-  edit self,
-  views: [Views],
-  goal: Goal,
-  cells: Cells,
-  edit trail: Trail,
-) {
-  @cards = views.size
-  for index, card in views {
-    wrong = card.wrong(goal.picture)
-    for pose in 0..8 { @solid[8 * index + pose] = card.solid[pose] }
-    for pose in 0..8 { @wrong[8 * index + pose] = wrong[pose] }
+// Takes one set of a card's views out of the spots, and puts another in.
+inline fn Search.swap_views(edit self, index: CardIndex, before: Views, after: Views) {
+  for pose in 0..8 {
+    (old_paint, new_paint) = (before.paint(pose), after.paint(pose))
+    (was, now) = (before.solid[pose], after.solid[pose])
+    @solids[8 * index + pose] = now
+    grid.each_bit((was ^ now) | (now & old_paint.differences(new_paint)), cell => {
+      edit spot = @spots[cell]
+      (leaving, coming) = (u8(grid.has(was, cell)) << pose, u8(grid.has(now, cell)) << pose)
+      spot.solid[index] ^= leaving ^ coming
+      spot.showing[Int(old_paint.color(cell))][index] ^= leaving
+      spot.showing[Int(new_paint.color(cell))][index] ^= coming
+    })
+  }
+}
+
+inline fn Search.list_rivals(edit self, sketch: Draft, goal: Goal, edit trail: Trail) {
+  for k in 0..64 {
+    @colors[k] = (if (goal.picture.planes[0] >> k) & 1 == 1 { u8(1) } else { 0 })
+      | (if (goal.picture.planes[1] >> k) & 1 == 1 { u8(2) } else { 0 })
+      | (if (goal.picture.planes[2] >> k) & 1 == 1 { u8(4) } else { 0 })
   }
 
   trail.opens.clear()
   trail.rivals.clear()
-  var open = cells, unused = (u64(1) << views.size) - 1
+  var open = sketch.size.cells(), unused = (u32(1) << sketch.cards) - 1
   for level, layer in goal.plan {
-    planned = 8 * layer.card + layer.pose
+    planned = u8(8 * layer.card + layer.pose)
     trail.opens.push(open)
-    each_layer(@layers_under(open, unused), other => {
-      if other == planned { return }
+    _ = any_layer(@layers_under(open, unused), other => {
+      if other == planned { return false }
       @steps = 0
       if @lay(other, level, open, unused, edit trail.opens) and not @laid.is_turn_of(goal.plan) {
         trail.rivals.push(@laid)
       }
+
+      false
     })
 
-    @laid.layers[level] = u8(planned)
-    open &= ~@solid[planned]
-    unused &= ~grid.only(layer.card)
+    @laid.layers[level] = planned
+    open &= ~@solids[planned]
+    unused &= ~(u32(1) << layer.card)
   }
 }
 
 // Lays a card, and says whether the stack can be finished. If so, it's left in `laid`.
 inline fn Search.lay(
   edit self,
-  layer: Int,
+  layer: u8,
   level: Size,
   open: Cells,
-  unused: u64,
+  unused: u32,
   edit opens: List<Cells>,
 ) -> Bool {
-  @laid.layers[level] = u8(layer)
-  left = open & ~@solid[layer]
+  @laid.layers[level] = layer
+  left = open & ~@solids[layer]
   if left == 0 {
     @laid.size = level + 1
     return true
@@ -256,56 +277,56 @@ inline fn Search.lay(
 
   @steps < quick_steps
     and level + 1 < max_cards
-    and @extend(level + 1, left, unused & ~grid.only(layer / 8), edit opens)
+    and @extend(level + 1, left, unused & ~(u32(1) << (layer / 8)), edit opens)
 }
 
 simd fn Search.extend(
   edit self,
   level: Size,
   open: Cells,
-  unused: u64,
+  unused: u32,
   edit opens: List<Cells>,
 ) -> Bool {
   @steps += 1
   opens.push(open)
-  layers = @layers_under(open, unused)
-  for word in 0..4 {
-    var remaining = layers[word]
-    while remaining != 0 {
-      if @lay(64 * word + remaining.trailing_zeros(), level, open, unused, edit opens) {
-        return true
-      }
-
-      remaining &= remaining - 1
-    }
-  }
-
-  false
-}
-
-inline fn each_layer(layers: Layers, visit: fn(Int)) {
-  for word in 0..4 { grid.each_bit(layers[word], bit => visit(64 * word + bit)) }
+  any_layer(@layers_under(open, unused), layer => @lay(layer, level, open, unused, edit opens))
 }
 
 // Returns the layers that would show something, and nothing that's wrong.
-inline fn Search.layers_under(self, open: Cells, unused: u64) -> Layers {
-  var layers = [u64(0); 4]
-  for word in 0..(@cards + 7) / 8 {
-    layers[word] = masks.bitmask_x64(
-      k => (@wrong[64 * word + k] & open == 0) & (@solid[64 * word + k] & open != 0)
-    ) & spread[Int((unused >> (8 * word)) & 0xff)]
+inline fn Search.layers_under(self, open: Cells, unused: u32) -> Layers {
+  var covering = [u8(0); 32], wrong = [u8(0); 32], remaining = open
+  while remaining != 0 {
+    // Taking four cells at a time makes the end of the loop easier to predict.
+    for _ in 0..4 {
+      cell = remaining.trailing_zeros()
+      remaining = masks.clear_first_set_bit(remaining)
+      spot = @spots[cell]
+      color = @colors[cell]
+      for k in 0..32 { covering[k] |= spot.solid[k] }
+      for k in 0..32 { wrong[k] |= spot.solid[k] & ~spot.showing[color][k] }
+    }
+  }
+
+  var layers = [u8(0); 32]
+  for k in 0..32 {
+    layers[k] = if (unused >> k) & 1 == 1 { covering[k] & ~wrong[k] } else { 0 }
   }
 
   layers
 }
 
-const spread: [u64; 256] = spread_bits()
-
-fn spread_bits() -> [u64; 256] {
-  var words = [u64(0); 256]
-  for n in 0..256 {
-    for bit in 0..8 { words[n] |= u64((n >> bit) & 1) * (u64(0xff) << (8 * bit)) }
+// Visits layers, as 8 * card + pose, until the test passes.
+inline fn any_layer(layers: Layers, test: fn(u8) -> Bool) -> Bool {
+  var cards = masks.bitmask_x32(card => layers[card] != 0)
+  while cards != 0 {
+    word = cards.trailing_zeros() / 8
+    cards &= ~(u32(0xff) << (8 * word))
+    var remaining = layers.load_le64(8 * word)
+    while remaining != 0 {
+      if test(u8(64 * word + remaining.trailing_zeros())) { return true }
+      remaining &= remaining - 1
+    }
   }
 
-  words
+  false
 }
