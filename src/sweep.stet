@@ -127,9 +127,9 @@ inline fn Sweeper.walk(edit self, start: Cells, first: Cell, edit rolls: Dice) -
     for k in 0..16 { spread[k] = ceilings[Int(@draws[from % 8][k])] }
 
     // A change that costs nothing, or too much, draws no number. So it has to stop the stretch.
-    inside = u16.wrap(@cutter.cells >> from)
-    possible = masks.bitmask_x16(k => costs[k] < cost_limit)
-    stops = inside & (masks.bitmask_x16(k => costs[k] <= spread[k]) | ~possible)
+    inside = (@cutter.cells >> from) & 0xffff
+    possible = inside & u64(masks.bitmask_x16(k => costs[k] < cost_limit))
+    stops = inside ^ (possible & u64(masks.bitmask_x16(k => costs[k] > spread[k])))
     if stops == 0 {
       place +%= u8(inside.count_ones())
       next += 16
@@ -138,7 +138,7 @@ inline fn Sweeper.walk(edit self, start: Cells, first: Cell, edit rolls: Dice) -
 
     lane = stops.trailing_zeros()
     cell: Cell = from + lane
-    drawing = inside & possible & masks.bitmask_x16(k => costs[k] > 0)
+    drawing = possible & u64(masks.bitmask_x16(k => costs[k] > 0))
     place +%= u8((drawing & (stops ^ (stops - 1))).count_ones())
     next = cell + 1
     if not rolls.keeps(place -% 1, costs[lane]) or not @cutter.allows_toggle(solid, cell) {
