@@ -37,9 +37,16 @@ fn main() -> u8 {
   puzzle = designer.design(gallery, settings)
     else return io.report(1, "windowcards: no deck was found; try more --cards, or more --effort")
 
-  io.save(out, sheets.document(puzzle).text()) catch e { return report_lost_output(e) }
+  save_pages(out, puzzle) catch e { return report_lost_output(e) }
   Console.print(summary(puzzle))
   0
+}
+
+fn save_pages(out: Path, puzzle: Puzzle) {
+  io.save_with(out, add => sheets.write(puzzle, add)) catch io.Error { reason: :invalid, .. } {
+    // A device, such as /dev/stdout, can only be saved to in one piece.
+    io.save(out, sheets.document(puzzle))
+  }
 }
 
 fn report_lost_output(e: io.Error) -> u8 { io.report(3, "windowcards: can't save the pages: {e}") }

@@ -8,36 +8,57 @@ import ./grid { Cells, Grid }
 
 const style: Html = embed "style.html"
 
-pub fn document(puzzle: Puzzle) -> Html {
-  var cards = List<Html>(), challenges = List<Html>(), answers = List<Html>()
-  for index, piece in puzzle.deck { cards.push(drawing.cutout(piece, index)) }
-  for index, made in puzzle.challenges {
-    challenges.push(challenge_card(puzzle.size, made, index + 1))
-    answers.push(answer(puzzle, made, index + 1))
-  }
+const opening = """
+  <!doctype html>
+  <meta charset="utf-8">
+  <title>Window cards</title>
 
   """
-    <!doctype html>
-    <meta charset="utf-8">
-    <title>Window cards</title>
-    {style}<section>
-    <h1>Cards</h1>
-    <p>Print on one side of thick paper. Cut around each card, fold it along the dashed line with the
-    colors outside, and glue it shut. Then cut out the crossed squares, through both layers. Leave
-    the frame whole.</p>
-    {cards}</section>
-    <section>
-    <h1>Challenges</h1>
-    <p>Nearer shapes hide farther ones. Turn, flip and stack some of the cards, with their frames
-    lined up, until you see the picture. The table mustn't show through.</p>
-    {challenges}</section>
-    <section>
-    <h1>Answers</h1>
-    <p>The top card comes first. Lay each card so that its label is upright on the top edge. The
-    shaded squares are hidden by nearer cards.</p>
-    {answers}</section>
 
-    """
+const cards_heading = """
+  <section>
+  <h1>Cards</h1>
+  <p>Print on one side of thick paper. Cut around each card, fold it along the dashed line with the
+  colors outside, and glue it shut. Then cut out the crossed squares, through both layers. Leave
+  the frame whole.</p>
+
+  """
+
+const challenges_heading = """
+  </section>
+  <section>
+  <h1>Challenges</h1>
+  <p>Nearer shapes hide farther ones. Turn, flip and stack some of the cards, with their frames
+  lined up, until you see the picture. The table mustn't show through.</p>
+
+  """
+
+const answers_heading = """
+  </section>
+  <section>
+  <h1>Answers</h1>
+  <p>The top card comes first. Lay each card so that its label is upright on the top edge. The
+  shaded squares are hidden by nearer cards.</p>
+
+  """
+
+pub fn document(puzzle: Puzzle) -> List<u8> {
+  var bytes = List<u8>()
+  write(puzzle, piece => bytes.extend(piece))
+  bytes
+}
+
+// Passes the file to `add` a card or a challenge at a time, since all of it can take megabytes.
+pub fn write<E>(puzzle: Puzzle, add: fn([u8]) fails E) {
+  add(opening)
+  add(style.text())
+  add(cards_heading)
+  for index, piece in puzzle.deck { add(drawing.cutout(piece, index).text()) }
+  add(challenges_heading)
+  for index, made in puzzle.challenges { add(challenge_card(puzzle.size, made, index + 1).text()) }
+  add(answers_heading)
+  for index, made in puzzle.challenges { add(answer(puzzle, made, index + 1).text()) }
+  add("</section>\n")
 }
 
 fn challenge_card(size: Grid, made: Challenge, number: Int) -> Html {

@@ -9,7 +9,8 @@ fn printed(name: Str) -> Text {
     Layer { card: 0, pose: 4 },
     Layer { card: 1, pose: 0 },
   ])
-  document(Puzzle { size: two_by_two, deck: copy deck[..], challenges: [made] }).into_text()
+  pages = document(Puzzle { size: two_by_two, deck: copy deck[..], challenges: [made] })
+  pages.into_text() else panic("it isn't UTF-8")
 }
 
 test "the pages have each card, the grade, the mark and the answer" {

@@ -50,3 +50,8 @@ for side, count, cards, seed, expected in RUNS:
     print(f"{count} icons on {cards} cards, seed {seed}: {time.monotonic() - start:.3f} s")
     with open("pages.html", "rb") as file:
         assert hashlib.sha256(summary + file.read()).hexdigest()[:16] == expected
+
+# A device gets the same pages as a file, and then the summary.
+options[-1] = "/dev/stdout"
+with open("pages.html", "rb") as file:
+    assert subprocess.check_output([os.environ["PROGRAM"], "icons.txt", *options]) == file.read() + summary
