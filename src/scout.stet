@@ -24,7 +24,8 @@ pub type Scout {
   // These have eight items for each card, in rows of eight cards.
   shown: [Count; 256] = [0; 256],
   shown_right: [Count; 256] = [0; 256],
-  choices: [u64; 4],
+  choices: [u64; 4],  // has a bit for each of those items whose pose is allowed
+  all_open: Lanes,    // A pose that isn't allowed has no open cells.
 }
 
 pub fn Scout.new(sketch: Draft) -> Scout {
@@ -33,7 +34,13 @@ pub fn Scout.new(sketch: Draft) -> Scout {
     choices[n / 64] |= u64(sketch.size.allows(n % 8)) << (n % 64)
   }
 
-  Scout { targets: sketch.goals.map(goal => on_each_pose(goal.picture, sketch.size)), choices }
+  var all_open = [Cells(0); 8]
+  for pose in 0..8 {
+    if sketch.size.allows(pose) { all_open[pose] = sketch.size.cells() }
+  }
+
+  targets = sketch.goals.map(goal => on_each_pose(goal.picture, sketch.size))
+  Scout { targets, choices, all_open }
 }
 
 fn on_each_pose(picture: Paint, size: Grid) -> [Lanes; 3] {
@@ -84,7 +91,7 @@ pub inline fn Scout.near_miss(edit self, sketch: Draft, index: Size, depth: Dept
   }
 
   share = draft.fair_share(sketch.size, depth)
-  var open = [sketch.size.cells(); 8], choices = copy @choices
+  var open = copy @all_open, choices = copy @choices
   @found.clear()
   for cards_below in reverse 0..depth {
     for card in 0..sketch.cards {
@@ -122,6 +129,7 @@ fn relative_poses() -> [[PoseIndex; 8]; 8] {
   poses
 }
 
+// No choice costs this much, since a layer shows at most `reserved` cells too many.
 const dearest: u8 = 255
 
 // Returns 8 * card + pose. A fault costs 2, and a cell that's left open costs 1 while a lower card
