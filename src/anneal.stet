@@ -1,4 +1,4 @@
-// Fits all the pictures onto one deck, by simulated annealing. Each pass asks the solver for a
+// Fits all the pictures onto one deck, by simulated annealing. Each pass asks the scout for a
 // better stack for every picture, and then opens and closes windows to mend what's still wrong.
 import random { Rng }
 import ./cutter { Cutter }
@@ -67,6 +67,7 @@ simd fn try_other_plans(
   }
 }
 
+// The picture's votes have been withdrawn, so both plans are weighed against the other pictures'.
 inline fn is_worth_taking(
   sketch: Draft,
   index: Size,

@@ -88,6 +88,7 @@ fn Rival.is_turn_of(self, plan: [Layer]) -> Bool {
   true
 }
 
+// What one picture's search saw: the open cells at each step, and the rivals.
 type Trail { opens: List<Cells> = [], rivals: List<Rival> = [] }
 
 // `spare` has the trail from before the latest recount, if that searched this picture again.

@@ -44,7 +44,7 @@ pub type Dice {
   pub next: u8 = 0,  // the first number that hasn't been used
   filled_blocks: Size = 0,
   block_starts: [Rng; 4],
-  numbers: [u32; 256] = [0; 256],
+  numbers: [u32; 256] = [0; 256],       // the top half of each
   ceilings: [Ceiling; 272] = [0; 272],  // The last 16 repeat the first, so a stretch needn't wrap.
 }
 

@@ -86,6 +86,7 @@ simd fn Prices.load_more(edit self, sketch: Draft) {
   }
 }
 
+// Prices the card's links from number `from` on, as if none of them were in a knot.
 inline fn load_group(
   sketch: Draft,
   index: CardIndex,
@@ -105,7 +106,7 @@ inline fn load_group(
     var hidden: Cells = 0
     for i in 0..4 { hidden |= sketch.solids[link.above[i]] }
     active = ~hidden & sketch.solids[link.solid]
-    showing = solid ^ (u64((own >> lane) & 1) -% 1)
+    showing = if (own >> lane) & 1 == 1 { solid } else { ~solid }
     dearer = sketch.dearer_cells(link, link.face, active, showing)
     (found[lane].exposed, found[lane].active, found[lane].dearer) = (~hidden, active, dearer)
     group.shares.slack[lane] = i8((active & showing).count_ones()) - link.share
@@ -157,6 +158,7 @@ inline fn Draft.colors_on_card(self, link: Link) -> Row {
   row.moved(@colors[link.goal], @routes.undoing[link.pose])
 }
 
+// Where a layer is showing, its vote is right if it wins alone. Elsewhere a tie is enough.
 inline fn Draft.dearer_cells(self, link: Link, face: Face, active: Cells, showing: Cells) -> Cells {
   colors = @colors_on_card(link)
   winners = row.moved(@tallies.winners(face), @routes.placing[link.route])
@@ -168,6 +170,7 @@ inline fn Draft.dearer_cells(self, link: Link, face: Face, active: Cells, showin
   active & masks.bitmask_x64(k => apart[k] == 0)
 }
 
+// Casts the layer's votes where the card's windows open, and withdraws them where they close.
 inline fn Draft.move_votes(edit self, link: Link, face: Face, cells: Cells) {
   colors = row.moved(row.within(@colors_on_card(link), cells), @routes.undoing[link.route])
   @tallies.cast(face, colors, ~@solids[link.mirror])

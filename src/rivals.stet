@@ -1,13 +1,13 @@
 // Finishes a draft. It paints the cells that no answer shows, and gets rid of rivals, which are the
-// stacks other than the planned one that show a picture. The solver finds a rival, one of that
-// stack's cards is changed, and the solver's new count decides whether the change is kept.
+// stacks other than the planned one that show a picture. The census lists them, one card of
+// one rival is changed, and the new count decides whether the change is kept.
 import random { Rng }
-import ./cutter { Cutter }
 import ./card { Card }
+import ./census { Census, Print }
+import ./cutter { Cutter }
 import ./draft { Draft, Prices }
 import ./grid { Cell }
 import ./paint { Color, Paint }
-import ./census { Census, Print }
 import ./stack { CardIndex, Layer }
 
 // A change that adds a rival is sometimes kept, since it may take two changes to remove one.
