@@ -1,5 +1,9 @@
-// These tests run the real main on a simulated machine.
-import server/scenarios { CommandResult, read_file, run_command }
+// These tests run the real main, and its saving, on a simulated machine.
+import system { FakeDisk }
+import server/scenarios { CommandResult, main_host, read_file, run_command }
+import ./card { Card }
+import ./grid { Grid }
+import ./paint { Paint }
 
 const flag = "Flag:\nRG\nBY\n"
 const plains = "r:\nRR\nRR\no:\nOO\nOO\ny:\nYY\nYY\ng:\nGG\nGG\nb:\nBB\nBB"
@@ -43,4 +47,49 @@ test "a run that fails says why, and changes no file" with scenarios {
     expect run_command("flag -c 2 -o gone/pages").exit_code == 3
     expect read_file("old") == "kept" and read_file("flag") == flag
   })
+}
+
+test "a disk that fills partway is reported, and no challenge is listed" with scenarios {
+  with_tool(() => {
+    main_host().edit_disk(disk => { disk.free_bytes = 1000 })
+    expect run_command("flag -c 2 -o old")
+      == refusal(3, "can't save the pages: \"old\": the disk is full")
+    expect read_file("old") == "kept"
+  })
+}
+
+// These pages are long enough to take several writes.
+fn large_puzzle() -> Puzzle {
+  size = Grid { width: 8, height: 8 }
+  piece = Card { size, solid: size.rim(), front: Paint {}, back: Paint {} }
+  Puzzle { size, deck: List.filled(26, piece), challenges: [] }
+}
+
+fn disk_with_old_pages() -> FakeDisk {
+  var disk = FakeDisk.new()
+  disk.files["pages"] = copy "kept".bytes
+  disk
+}
+
+test "a save that runs out of room keeps the old file, and leaves no other"
+    with Fs, Disk, FileInfo, FileControl = disk_with_old_pages() {
+  size = sheets.document(large_puzzle()).size
+  Fs.free_bytes = each(0, 1, size / 2, size - 1)
+  expect save_pages("pages", large_puzzle()) fails io.Error { reason: :full, .. }
+  expect Fs.files == disk_with_old_pages().files
+}
+
+test "whichever step of a save fails, the file is the old one or all of the new"
+    with Fs, Disk, FileInfo, FileControl = disk_with_old_pages() {
+  pages = sheets.document(large_puzzle())
+  save_pages("trial", large_puzzle())
+  expect Disk.write_at.calls.size > 1
+  step = each(0..Fs.changes_tried)
+  if each(false, true) { Fs.failing_changes = [step] } else { Disk.power_loss_after = step }
+
+  var is_saved = true
+  save_pages("pages", large_puzzle()) catch _ { is_saved = false }
+  Disk.restart(each(0..4))
+  left = io.read("pages")
+  expect left == pages or (not is_saved and left == "kept".bytes)
 }
