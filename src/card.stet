@@ -1,7 +1,7 @@
 // A card is a grid of cells inside an uncut frame. Each cell is a window, or is solid and has a
 // color on each face.
-import ./grid { Cells, Grid, Pose }
-import ./paint { Paint }
+import ./grid { Cell, Cells, Grid, Pose }
+import ./paint { Color, Paint }
 
 // The back is stored as if it were seen through the card, so a cell has one number on both faces.
 pub data Card { size: Grid, solid: Cells, front: Paint, back: Paint }
@@ -10,7 +10,47 @@ pub data Card { size: Grid, solid: Cells, front: Paint, back: Paint }
 // What's seen of one card from above. The paint means nothing where there's a window.
 pub data View { solid: Cells, paint: Paint }
 
+// What a visitor sees of this card at one spot, which is none through a window. Every claim about
+// stacks rests on this.
+pub spec fn Card.seen(self, pose: Pose, spot: Cell) -> Color? {
+  if not @size.allows(pose) or not @size.contains(spot) { return none }
+  @cell_on(if pose < 4 { @front } else { @back }, @size.origin(pose, spot))
+}
+
+spec fn Card.cell_on(self, face: Paint, cell: Cell) -> Color? {
+  if grid.has(@solid, cell) { face.color(cell) } else { none }
+}
+
+// These two say what `seen` has to mean, without the table of poses that it's built on.
+pub proof fn flipping_shows_the_back_mirrored(piece: Card, row: Int, column: Int) {
+  require 0 <= row < piece.size.height, 0 <= column < piece.size.width
+
+  spec spot = grid.cell_at(row, column)
+  spec opposite = grid.cell_at(row, piece.size.width - 1 - column)
+  claim piece.seen(0, spot) == piece.cell_on(piece.front, spot)
+  claim piece.seen(4, spot) == piece.cell_on(piece.back, opposite)
+}
+
+pub proof fn turning_moves_all_that_is_seen(piece: Card, pose: Pose, row: Int, column: Int) {
+  require 0 <= row < piece.size.height, 0 <= column < piece.size.width
+
+  spec before = piece.seen(pose, grid.cell_at(row, column))
+  spec from_bottom = piece.size.height - 1 - row
+  spec from_right = piece.size.width - 1 - column
+  claim piece.seen(grid.turned(pose, 2), grid.cell_at(from_bottom, from_right)) == before
+
+  // Clockwise, the top row becomes the right column.
+  claim if piece.size.width == piece.size.height {
+    piece.seen(grid.turned(pose, 1), grid.cell_at(column, from_bottom)) == before
+  }
+}
+
 pub fn Card.view(self, pose: Pose) -> View {
+  claim every spot in 0..64 {
+    @seen(pose, spot)
+      == if grid.has(result.solid, spot) { some(result.paint.color(spot)) } else { none }
+  }
+
   face = if grid.is_flipped(pose) { @back } else { @front }
   View { solid: @size.place(@solid, pose), paint: face.placed(@size, pose) }
 }

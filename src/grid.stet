@@ -1,5 +1,7 @@
 // The cells of a card or a picture as one word, and the ways that a card can lie.
 
+part proofs/grid
+
 pub const min_side = 2
 pub const max_side = 8
 
@@ -73,6 +75,8 @@ pub fn Grid.cells(self) -> Cells {
     holds(result, row, column) == (row < @height and column < @width)
   } by bits
 
+  claim every cell in 0..64 { has(result, cell) == @contains(cell) } by bits
+
   one_row = top_row >> (max_side - @width)
   (one_row * left_column) >> (8 * (max_side - @height))
 }
@@ -97,7 +101,15 @@ pub fn Grid.allows(self, pose: Pose) -> Bool { @width == @height or quarter_turn
 pub fn Grid.place(self, cells: Cells, pose: Pose) -> Cells {
   require @allows(pose), cells & ~@cells() == 0
   claim every row in 0..@height, column in 0..@width {
-    holds(result, row, column) == holds_in_pose(self, cells, pose, row, column)
+    from = @source(pose, row, column)
+    holds(result, row, column) == holds(cells, from.0, from.1)
+  }
+
+  claim result & ~@cells() == 0 by bits
+  claim every spot in 0..64 {
+    has(result, spot) == (@contains(spot) and has(cells, @origin(pose, spot)))
+  } by {
+    placed_by_cell(self, cells, pose, result, spot)
   }
 
   face_up = if is_flipped(pose) { @mirror(cells) } else { cells }
@@ -148,19 +160,28 @@ inline fn swap_bits(word: u64, mask: u64, distance: Int) -> u64 {
   word ^ changed ^ (changed <<% distance)
 }
 
-// What turning and flipping mean, a cell at a time.
-spec fn holds_in_pose(size: Grid, cells: Cells, pose: Pose, row: Int, column: Int) -> Bool {
-  from_bottom = size.height - 1 - row
-  from_right = size.width - 1 - column
+pub spec fn Grid.contains(self, cell: Cell) -> Bool { cell / 8 < @height and cell % 8 < @width }
+
+// Returns which of a card's own cells lies at this spot.
+pub spec fn Grid.origin(self, pose: Pose, spot: Cell) -> Cell {
+  if not @contains(spot) or not @allows(pose) { return spot }
+  (row, column) = @source(pose, spot / 8, spot % 8)
+  8 * row + column
+}
+
+// What turning and flipping mean: returns the row and column on the card of what's seen at these.
+spec fn Grid.source(self, pose: Pose, row: Int, column: Int) -> (Int, Int) {
+  from_bottom = @height - 1 - row
+  from_right = @width - 1 - column
   match pose {
-    0 => holds(cells, row, column)
-    1 => holds(cells, from_right, row)
-    2 => holds(cells, from_bottom, from_right)
-    3 => holds(cells, column, from_bottom)
-    4 => holds(cells, row, from_right)
-    5 => holds(cells, from_right, from_bottom)
-    6 => holds(cells, from_bottom, column)
-    else => holds(cells, column, row)
+    0 => (row, column)
+    1 => (from_right, row)
+    2 => (from_bottom, from_right)
+    3 => (column, from_bottom)
+    4 => (row, from_right)
+    5 => (from_right, from_bottom)
+    6 => (from_bottom, column)
+    else => (column, row)
   }
 }
 

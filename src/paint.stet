@@ -18,6 +18,10 @@ pub data Paint { planes: [Cells; 3] = [0; 3] }
 pub fn Paint.color(self, cell: Cell) -> Color { Color.all[@color_number(cell)] }
 
 pub fn Paint.set(edit self, cell: Cell, color: Color) {
+  claim every other in 0..64 {
+    @color(other) == if other == cell { color } else { (old self).color(other) }
+  }
+
   for k in 0..3 {
     @planes[k] = (@planes[k] & ~grid.only(cell)) | (u64((Int(color) >> k) & 1) << cell)
   }
@@ -28,6 +32,10 @@ pub fn Paint.differences(self, other: Paint) -> Cells {
   claim every cell in 0..64 {
     grid.has(result, cell) == (@color_number(cell) != other.color_number(cell))
   } by bits
+
+  claim every cell in 0..64 {
+    grid.has(result, cell) == (@color(cell) != other.color(cell))
+  }
 
   (@planes[0] ^ other.planes[0]) | (@planes[1] ^ other.planes[1]) | (@planes[2] ^ other.planes[2])
 }
@@ -43,6 +51,10 @@ pub fn Paint.over(self, beneath: Paint, cells: Cells) -> Paint {
 }
 
 pub fn Paint.placed(self, size: Grid, pose: Pose) -> Paint {
+  claim every cell in 0..64 {
+    result.color(cell) == if size.contains(cell) { @color(size.origin(pose, cell)) } else { :white }
+  }
+
   var moved = Paint {}
   for k in 0..3 { moved.planes[k] = size.place(@planes[k], pose) }
   moved

@@ -11,6 +11,8 @@ pub data Fit { solid: [Cells; 8], wrong: [Cells; 8] }
 
 // A pose that the grid doesn't allow covers nothing, so it's never laid.
 pub fn Fit.new(piece: Card, picture: Paint) -> Fit {
+  claim result.describes(piece, picture)
+
   var fit = Fit { solid: [0; 8], wrong: [0; 8] }
   for pose in 0..8 {
     if not piece.size.allows(pose) { continue }
@@ -20,6 +22,19 @@ pub fn Fit.new(piece: Card, picture: Paint) -> Fit {
   }
 
   fit
+}
+
+// In each pose, the fit has the spots where the card is seen, and those where its color is wrong.
+pub spec fn Fit.describes(self, piece: Card, picture: Paint) -> Bool {
+  every pose in 0..8 { @describes_pose(piece, picture, pose) }
+}
+
+spec fn Fit.describes_pose(self, piece: Card, picture: Paint, pose: Pose) -> Bool {
+  every cell in 0..64 {
+    seen = piece.seen(pose, cell)
+    grid.has(@solid[pose], cell) == (seen is not none)
+      and grid.has(@wrong[pose], cell) == (seen is not none and seen != picture.color(cell))
+  }
 }
 
 // Returns a bit for each pose in which the card shows something, and nothing that's wrong.
