@@ -10,6 +10,10 @@ pub data Card { size: Grid, solid: Cells, front: Paint, back: Paint }
 // What's seen of one card from above. The paint means nothing where there's a window.
 pub data View { solid: Cells, paint: Paint }
 
+pub spec fn View.color(self, spot: Cell) -> Color? {
+  if grid.has(@solid, spot) { @paint.color(spot) } else { none }
+}
+
 // What a visitor sees of this card at one spot, which is none through a window. Every claim about
 // stacks rests on this.
 pub spec fn Card.seen(self, pose: Pose, spot: Cell) -> Color? {
@@ -46,10 +50,7 @@ pub proof fn turning_moves_all_that_is_seen(piece: Card, pose: Pose, row: Int, c
 }
 
 pub fn Card.view(self, pose: Pose) -> View {
-  claim every spot in 0..64 {
-    @seen(pose, spot)
-      == if grid.has(result.solid, spot) { some(result.paint.color(spot)) } else { none }
-  }
+  claim every spot in 0..64 { result.color(spot) == @seen(pose, spot) }
 
   face = if grid.is_flipped(pose) { @back } else { @front }
   View { solid: @size.place(@solid, pose), paint: face.placed(@size, pose) }

@@ -40,7 +40,8 @@ pub fn Challenge.new(
   planned: Stack,
   steps: Int = default_steps,
 ) -> Challenge {
-  claim stack.shows(deck, result.answer, size, result.picture.paint)
+  require deck.all(piece => piece.size == size)
+  claim stack.is_answer(deck, result.answer, size, result.picture.paint)
 
   fits = deck.map(piece => Fit.new(piece, picture.paint))
   turns = picture.paint.turns_to(picture.paint, size).size

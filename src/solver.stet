@@ -15,10 +15,15 @@ pub fn Fit.new(piece: Card, picture: Paint) -> Fit {
 
   var fit = Fit { solid: [0; 8], wrong: [0; 8] }
   for pose in 0..8 {
+    invariant every done in 0..pose { fit.describes_pose(piece, picture, done) }
+    invariant every later in pose..8 { fit.solid[later] == 0 and fit.wrong[later] == 0 }
+
     if not piece.size.allows(pose) { continue }
     view = piece.view(pose)
     fit.solid[pose] = view.solid
     fit.wrong[pose] = view.solid & view.paint.differences(picture)
+    prove every cell in 0..64 { view.color(cell) == piece.seen(pose, cell) }
+    prove fit.describes_pose(piece, picture, pose)
   }
 
   fit

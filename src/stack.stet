@@ -1,7 +1,9 @@
 // Stacks of cards, and what they show. This is the slow and plain way, which checks the solver.
-import ./card { Card }
+import ./card { Card, View }
 import ./grid { Cell, Grid, Pose }
 import ./paint { Color, Paint }
+
+part proofs/stack
 
 // Each card is named by a letter.
 pub const max_cards = 26
@@ -26,18 +28,59 @@ pub fn turned(layers: [Layer], quarters: Size) -> Stack {
 
 // Says whether the stack can be built from one deck, and has the picture's color in every cell.
 pub fn shows(deck: [Card], layers: [Layer], size: Grid, picture: Paint) -> Bool {
+  proved require all_have_size(deck, size)
+  claim result == is_answer(deck, layers, size, picture)
+
   for i, layer in layers {
+    invariant can_be_built(deck, layers[..i], size)
+
+    if layer.card >= deck.size or not size.allows(layer.pose) { return false }
     if layers[..i].any(above => above.card == layer.card) { return false }
   }
 
   views = layers.map(layer => deck[layer.card].view(layer.pose))
-  for row in 0..size.height {
-    for column in 0..size.width {
-      cell = grid.cell_at(row, column)
-      nearest = views.first_where(view => grid.has(view.solid, cell)) else return false
-      if nearest.paint.color(cell) != picture.color(cell) { return false }
+  for cell in 0..64 {
+    invariant every spot in 0..cell {
+      if size.contains(spot) { color_seen(deck, layers, spot) == picture.color(spot) }
     }
+
+    if not grid.has(size.cells(), cell) { continue }
+    prove every i in 0..layers.size { views[i].color(cell) == layers[i].seen(deck, cell) }
+    proof nearest_card_is_seen(deck, layers, views, cell)
+    nearest = views.find_where(view => grid.has(view.solid, cell)) else return false
+    if views[nearest].paint.color(cell) != picture.color(cell) { return false }
   }
 
   true
+}
+
+// The rest says, in the spec's words, what the claims about answers and marks mean.
+
+pub spec fn all_have_size(deck: [Card], size: Grid) -> Bool {
+  every piece in deck { piece.size == size }
+}
+
+// Each layer is a different card of the deck, and lines up with the others.
+pub spec fn can_be_built(deck: [Card], layers: [Layer], size: Grid) -> Bool {
+  every i in 0..layers.size {
+    layers[i].card < deck.size
+      and size.allows(layers[i].pose)
+      and every above in 0..i { layers[above].card != layers[i].card }
+  }
+}
+
+pub spec fn Layer.seen(self, deck: [Card], spot: Cell) -> Color? {
+  if @card < deck.size { deck[@card].seen(@pose, spot) } else { none }
+}
+
+// Nearer cards hide farther ones. This is none where the table shows through.
+pub spec fn color_seen(deck: [Card], layers: [Layer], spot: Cell) -> Color? {
+  bottom = layers.last() else return none
+  color_seen(deck, layers[..layers.size - 1], spot) else bottom.seen(deck, spot)
+}
+
+pub spec fn is_answer(deck: [Card], layers: [Layer], size: Grid, picture: Paint) -> Bool {
+  can_be_built(deck, layers, size) and every spot in 0..64 {
+    if size.contains(spot) { color_seen(deck, layers, spot) == picture.color(spot) }
+  }
 }

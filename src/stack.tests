@@ -14,3 +14,11 @@ test "the check refuses a wrong order, a wrong face, a gap and a card that's use
   expect not shows(deck, [a1], two_by_two, small_paint("RG.."))
   expect not shows(deck, [a1, Layer { card: 0, pose: 2 }], two_by_two, small_paint("RGGR"))
 }
+
+test "the check refuses a card that isn't in the deck, and one that doesn't line up" {
+  size = Grid { width: 3, height: 2 }
+  deck = [Card { size, solid: size.cells(), front: Paint {}, back: Paint {} }]
+  expect shows(deck, [Layer { card: 0, pose: 2 }], size, Paint {})
+  expect not shows(deck, [Layer { card: 0, pose: 1 }], size, Paint {})
+  expect not shows(deck, [Layer { card: 1, pose: 0 }], size, Paint {})
+}
