@@ -1,9 +1,11 @@
 // Finds the stacks that show a picture. It lays cards from the top down, and never lays one that
 // would show a wrong cell, since nothing below could hide that.
 import ./card { Card }
-import ./grid { Cells, Grid, Pose }
+import ./grid { Cell, Cells, Grid, Pose }
 import ./paint { Paint }
 import ./stack { Layer, Stack, max_cards }
+
+part proofs/search
 
 // One card beside one picture, with a lane for each pose. Colors are compared just once, here, so
 // the search only has to follow which cells are still open.
@@ -45,9 +47,7 @@ spec fn Fit.describes_pose(self, piece: Card, picture: Paint, pose: Pose) -> Boo
 // Returns a bit for each pose in which the card shows something, and nothing that's wrong.
 inline fn Fit.poses_under(self, open: Cells) -> u64 {
   claim result < 256
-  claim every pose in 0..8 {
-    grid.has(result, pose) == (@wrong[pose] & open == 0 and @solid[pose] & open != 0)
-  }
+  claim every pose in 0..8 { grid.has(result, pose) == @fits_under(open, pose) }
 
   var poses: u64 = 0
   for pose in 0..8 {
@@ -70,22 +70,40 @@ pub data Findings { stacks: List<Stack> = [], steps: Int = 0, is_exhaustive: Boo
 
 pub fn solve(size: Grid, fits: [Fit], limits: Limits) -> Findings {
   require fits.size <= max_cards
+  claim are_solutions(size, fits, result.stacks)
+  claim if result.is_exhaustive {
+    every layers: Stack {
+      if is_solution(size, fits, layers) { result.stacks.has(layers) }
+    }
+  }
 
-  var search = Search { fits, limits }
-  search.extend(size.cells(), (u64(1) << fits.size) - 1)
+  var search = Search { size, fits, limits }
+  unused = (u64(1) << fits.size) - 1
+  prove every card in 0..64 { grid.has(unused, card) == (card < fits.size) }
+  search.extend(size.cells(), unused)
   search.findings
 }
 
-type Search { fits: [Fit], limits: Limits, laid: Stack = [], findings: Findings = Findings {} }
+type Search {
+  size: Grid,
+  fits: [Fit],
+  limits: Limits,
+  laid: Stack = [],
+  findings: Findings = Findings {},
+}
 
 // Tries every way to cover the open cells with the cards that have a bit in `unused`.
 simd fn Search.extend(edit self, open: Cells, unused: u64) {
+  proved require @is_at(open, unused), @is_new(@laid)
+  claim @has_explored(old self, @laid)
+
   if @findings.stacks.size >= @limits.stacks {
     @findings.is_exhaustive = false
     return
   }
 
   if open == 0 {
+    proof nothing_lies_under_a_solution(@size, @fits, @laid)
     @findings.stacks.push(@laid)
     return
   }
@@ -96,18 +114,87 @@ simd fn Search.extend(edit self, open: Cells, unused: u64) {
   }
 
   @findings.steps += 1
-  fits = @fits
-  each_layer_under(fits, open, unused, layer => @lay(layer, open, unused))
+  var cards = unused
+  proof all_are_left(self, open, unused)
+  while cards != 0 {
+    invariant @follows(old self, @laid), cards & ~unused == 0
+    invariant @has_left(Choices { cards })
+
+    spec cards_before = cards
+    card = pop_bit(edit cards)
+    fitting = @fits[card].poses_under(open)
+    var poses = fitting
+    proof misfits_are_skipped(self, open, unused, cards_before, Choices { cards, card, poses })
+    while poses != 0 {
+      invariant @follows(old self, @laid), poses & ~fitting == 0
+      invariant @has_left(Choices { cards, card, poses })
+
+      spec before = self
+      spec left = Choices { cards, card, poses }
+      layer = Layer { card, pose: pop_bit(edit poses) }
+      proof is_untried(self, left, layer)
+      @lay(layer, open, unused)
+      proof one_is_tried(old self, before, self, layer, left, Choices { cards, card, poses })
+    }
+
+    proof card_is_tried(self, cards, card)
+  }
+
+  proof none_are_left(old self, self, open, unused)
 }
 
 inline fn Search.lay(edit self, layer: Layer, open: Cells, unused: u64) {
+  proved require @is_at(open, unused), @is_new(@laid + [layer])
+  proved require grid.has(unused, layer.card), @fits[layer.card].fits_under(open, layer.pose)
+  claim @has_explored(old self, @laid + [layer])
+
+  spec before = self
   @laid.push(layer)
+  proof one_more_layer(before, self, layer, open, unused)
   @extend(open & ~@fits[layer.card].solid[layer.pose], unused & ~grid.only(layer.card))
   _ = @laid.pop()
 }
 
-inline fn each_layer_under(fits: [Fit], open: Cells, unused: u64, visit: fn(Layer)) {
-  grid.each_bit(unused, index => {
-    grid.each_bit(fits[index].poses_under(open), pose => visit(Layer { card: index, pose }))
-  })
+// Clears the lowest bit that's set, and returns its number.
+inline fn pop_bit(edit bits: u64) -> Cell {
+  require bits != 0
+  claim grid.has(old bits, result) by bits
+  claim bits == old bits & ~grid.only(result) by bits
+  claim every k in 0..64 { grid.has(bits, k) == (grid.has(old bits, k) and k != result) } by bits
+
+  lowest = bits.trailing_zeros()
+  bits &= bits - 1
+  lowest
+}
+
+// Says whether the card shows something in this pose, and nothing that's wrong.
+spec fn Fit.fits_under(self, open: Cells, pose: Pose) -> Bool {
+  @wrong[pose] & open == 0 and @solid[pose] & open != 0
+}
+
+// Returns the cells that none of these layers covers.
+spec fn open_under(size: Grid, fits: [Fit], layers: [Layer]) -> Cells {
+  bottom = layers.last() else return size.cells()
+  open = open_under(size, fits, layers[..layers.size - 1])
+  if bottom.card < fits.size { open & ~fits[bottom.card].solid[bottom.pose] } else { open }
+}
+
+// Each layer is another card, and fits under those above it.
+spec fn is_well_laid(size: Grid, fits: [Fit], layers: [Layer]) -> Bool {
+  bottom = layers.last() else return true
+  above = layers[..layers.size - 1]
+  is_well_laid(size, fits, above)
+    and bottom.card < fits.size
+    and (every layer in above { layer.card != bottom.card })
+    and fits[bottom.card].fits_under(open_under(size, fits, above), bottom.pose)
+}
+
+pub spec fn is_solution(size: Grid, fits: [Fit], layers: [Layer]) -> Bool {
+  is_well_laid(size, fits, layers) and open_under(size, fits, layers) == 0
+}
+
+pub spec fn are_solutions(size: Grid, fits: [Fit], stacks: [Stack]) -> Bool {
+  every i in 0..stacks.size {
+    is_solution(size, fits, stacks[i]) and every earlier in 0..i { stacks[earlier] != stacks[i] }
+  }
 }
