@@ -3,9 +3,9 @@
 import ./card { Card }
 import ./grid { Cell, Cells, Grid, Pose }
 import ./paint { Paint }
-import ./stack { Layer, Stack, max_cards }
+import ./stack { Layer, Stack, can_be_built, color_seen, is_answer, max_cards, without_hidden }
 
-part proofs/search
+part proofs/search, proofs/solutions
 
 // One card beside one picture, with a lane for each pose. Colors are compared just once, here, so
 // the search only has to follow which cells are still open.
@@ -197,4 +197,41 @@ pub spec fn are_solutions(size: Grid, fits: [Fit], stacks: [Stack]) -> Bool {
   every i in 0..stacks.size {
     is_solution(size, fits, stacks[i]) and every earlier in 0..i { stacks[earlier] != stacks[i] }
   }
+}
+
+pub spec fn are_fits(fits: [Fit], deck: [Card], size: Grid, picture: Paint) -> Bool {
+  fits.size == deck.size
+    and every i in 0..deck.size { deck[i].size == size and fits[i].describes(deck[i], picture) }
+}
+
+// These two tie the search's masks to what a visitor sees: its solutions are just the answers that
+// have no hidden cards.
+pub proof fn solution_is_an_answer(
+  fits: [Fit],
+  deck: [Card],
+  size: Grid,
+  picture: Paint,
+  layers: [Layer],
+) {
+  require are_fits(fits, deck, size, picture), is_solution(size, fits, layers)
+  claim is_answer(deck, layers, size, picture), without_hidden(deck, layers) == layers
+
+  well_laid_is_right_so_far(fits, deck, size, picture, layers)
+  open_cells_show_the_table(fits, deck, size, picture, layers)
+}
+
+pub proof fn answer_is_a_solution(
+  fits: [Fit],
+  deck: [Card],
+  size: Grid,
+  picture: Paint,
+  layers: [Layer],
+) {
+  require are_fits(fits, deck, size, picture), is_answer(deck, layers, size, picture)
+  claim is_solution(size, fits, without_hidden(deck, layers))
+
+  open_cells_show_the_table(fits, deck, size, picture, layers)
+  prove is_right_so_far(deck, layers, size, picture)
+  right_so_far_is_well_laid(fits, deck, size, picture, layers)
+  shares_a_cell(open_under(size, fits, layers), open_under(size, fits, layers))
 }

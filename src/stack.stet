@@ -84,3 +84,18 @@ pub spec fn is_answer(deck: [Card], layers: [Layer], size: Grid, picture: Paint)
     if size.contains(spot) { color_seen(deck, layers, spot) == picture.color(spot) }
   }
 }
+
+// A layer is completely hidden if the cards above it cover all of its solid cells.
+pub spec fn Layer.is_hidden(self, deck: [Card], above: [Layer]) -> Bool {
+  every spot in 0..64 {
+    @seen(deck, spot) is none or color_seen(deck, above, spot) is not none
+  }
+}
+
+pub spec fn without_hidden(deck: [Card], layers: [Layer]) -> [Layer] {
+  claim result.size <= layers.size, every layer in result { layers.has(layer) }
+
+  bottom = layers.last() else return []
+  above = layers[..layers.size - 1]
+  without_hidden(deck, above) + if bottom.is_hidden(deck, above) { [] } else { [bottom] }
+}
