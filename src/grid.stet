@@ -17,6 +17,9 @@ pub type Cells = u64
 // to 7 it's first flipped from left to right, like a page, and then turned in the same way.
 pub type Pose = Int where 0 <= it < 8
 
+// Some quarter turns clockwise. That's also the pose in which they leave a card that had pose 0.
+pub type Quarters = Int where 0 <= it < 4
+
 // A set of cells for each pose.
 pub type Lanes = [Cells; 8]
 

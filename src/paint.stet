@@ -1,5 +1,5 @@
 // The colors of a grid's cells, as bit planes.
-import ./grid { Cell, Cells, Grid, Pose }
+import ./grid { Cell, Cells, Grid, Pose, Quarters }
 
 pub table Color | letter: u8 | ink: Str {
   white         | '.'        | "#ffffff"
@@ -62,7 +62,16 @@ pub fn Paint.placed(self, size: Grid, pose: Pose) -> Paint {
 
 // Returns each number of quarter turns, from 0 to 3, after which this looks like the other.
 pub fn Paint.turns_to(self, other: Paint, size: Grid) -> List<Int> {
+  claim every quarters in result { 0 <= quarters < 4 and @turns_into(other, size, quarters) }
+  claim result.all_distinct(quarters => quarters)
+
   [0, 1, 2, 3].filter(quarters => size.allows(quarters) and @placed(size, quarters) == other)
+}
+
+pub spec fn Paint.turns_into(self, other: Paint, size: Grid, quarters: Quarters) -> Bool {
+  size.allows(quarters) and every spot in 0..64 {
+    if size.contains(spot) { @color(size.origin(quarters, spot)) == other.color(spot) }
+  }
 }
 
 fn Paint.color_number(self, cell: Cell) -> Int {

@@ -1,9 +1,9 @@
 // Stacks of cards, and what they show. This is the slow and plain way, which checks the solver.
 import ./card { Card, View }
-import ./grid { Cell, Grid, Pose }
+import ./grid { Cell, Grid, Pose, Quarters }
 import ./paint { Color, Paint }
 
-part proofs/stack
+part proofs/stack, proofs/turning
 
 // Each card is named by a letter.
 pub const max_cards = 26
@@ -98,4 +98,33 @@ pub spec fn without_hidden(deck: [Card], layers: [Layer]) -> [Layer] {
   bottom = layers.last() else return []
   above = layers[..layers.size - 1]
   without_hidden(deck, above) + if bottom.is_hidden(deck, above) { [] } else { [bottom] }
+}
+
+pub spec fn after_turning(layers: [Layer], quarters: Quarters) -> [Layer] {
+  layers.map(layer => Layer { ..layer, pose: grid.turned(layer.pose, quarters) })
+}
+
+// If a picture looks the same when it's turned, any answer can be turned too.
+pub proof fn answer_can_be_turned(
+  deck: [Card],
+  layers: [Layer],
+  size: Grid,
+  picture: Paint,
+  quarters: Quarters,
+) {
+  require all_have_size(deck, size), is_answer(deck, layers, size, picture)
+  require picture.turns_into(picture, size, quarters)
+
+  spec moved = after_turning(layers, quarters)
+  claim is_answer(deck, moved, size, picture)
+  claim without_hidden(deck, moved) == after_turning(without_hidden(deck, layers), quarters)
+
+  turning_moves_the_colors(deck, layers, size, quarters)
+  turning_hides_the_same_cards(deck, layers, size, quarters)
+  prove can_be_built(deck, moved, size)
+  prove every spot in 0..64 {
+    if size.contains(spot) { color_seen(deck, moved, spot) == picture.color(spot) }
+  } by {
+    size.turning_can_be_undone(quarters, spot)
+  }
 }
