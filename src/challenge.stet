@@ -2,9 +2,12 @@
 // nothing that the designer believes is taken on trust.
 import ./card { Card }
 import ./grid { Grid }
+import ./paint { Paint }
 import ./pictures { Picture }
 import ./solver { Findings, Fit, Limits }
-import ./stack { Stack }
+import ./stack { Layer, Stack, after_turning, is_answer, without_hidden }
+
+part proofs/marks
 
 // A picture that looks the same when it's turned can't be unique, since its whole stack can be
 // turned too. It's `symmetric` if it has no other answers than those.
@@ -28,6 +31,53 @@ pub type Challenge {
   pub readonly uniqueness: Uniqueness,
 }
 
+// The answer shows the picture, and the mark says nothing false about this deck's other stacks.
+pub spec fn Challenge.is_true_of(self, deck: [Card], size: Grid) -> Bool {
+  is_answer(deck, @answer, size, @picture.paint) and match @uniqueness {
+    :unique => is_only_answer(deck, @answer, size, @picture.paint)
+    :symmetric => is_only_answer_but_for_turns(deck, @answer, size, @picture.paint)
+      and also_works_turned(deck, @answer, size, @picture.paint)
+    :several => has_other_answer(deck, @answer, size, @picture.paint)
+    :unsettled => true
+  }
+}
+
+spec fn is_only_answer(deck: [Card], answer: [Layer], size: Grid, picture: Paint) -> Bool {
+  every other: Stack {
+    if is_answer(deck, other, size, picture) {
+      without_hidden(deck, other) == without_hidden(deck, answer)
+    }
+  }
+}
+
+spec fn is_only_answer_but_for_turns(
+  deck: [Card],
+  answer: [Layer],
+  size: Grid,
+  picture: Paint,
+) -> Bool {
+  every other: Stack {
+    if is_answer(deck, other, size, picture) {
+      any quarters in 0..4 {
+        without_hidden(deck, other) == after_turning(without_hidden(deck, answer), quarters)
+      }
+    }
+  }
+}
+
+spec fn also_works_turned(deck: [Card], answer: [Layer], size: Grid, picture: Paint) -> Bool {
+  any quarters in 1..4 {
+    is_answer(deck, after_turning(answer, quarters), size, picture)
+  }
+}
+
+spec fn has_other_answer(deck: [Card], answer: [Layer], size: Grid, picture: Paint) -> Bool {
+  any other: Stack {
+    is_answer(deck, other, size, picture)
+      and without_hidden(deck, other) != without_hidden(deck, answer)
+  }
+}
+
 // A unique picture usually takes under ten steps.
 const default_steps = 1_000_000
 
@@ -41,14 +91,30 @@ pub fn Challenge.new(
   steps: Int = default_steps,
 ) -> Challenge {
   require deck.all(piece => piece.size == size)
-  claim stack.is_answer(deck, result.answer, size, result.picture.paint)
+  claim result.picture == picture, result.is_true_of(deck, size)
 
   fits = deck.map(piece => Fit.new(piece, picture.paint))
-  turns = picture.paint.turns_to(picture.paint, size).size
-  uniqueness = judge(solver.solve(size, fits, Limits { stacks: turns + 1, steps }), turns)
+  prove solver.are_fits(fits, deck, size, picture.paint)
+  turns = picture.paint.turns_to(picture.paint, size)
+  findings = solver.solve(size, fits, Limits { stacks: turns.size + 1, steps })
+  uniqueness = judge(findings, turns.size)
   answer = shortest_stack(size, fits, planned.size - 1, steps) else planned
   if not stack.shows(deck, answer, size, picture.paint) {
     panic("an answer doesn't show its picture")
+  }
+
+  proof {
+    if uniqueness is :unique {
+      one_solution_is_unique(fits, deck, size, picture.paint, findings, answer)
+    }
+
+    if uniqueness is :symmetric {
+      few_solutions_are_turns(fits, deck, size, picture.paint, findings, answer, turns)
+    }
+
+    if uniqueness is :several {
+      two_solutions_differ(fits, deck, size, picture.paint, findings, answer)
+    }
   }
 
   Challenge { picture, answer, uniqueness }
@@ -67,6 +133,8 @@ table grade_for(cards: Size) -> Grade {
 fn judge(findings: Findings, turns: Size) -> Uniqueness {
   require turns >= 1
   claim (result is :unique) == (findings.is_exhaustive and findings.stacks.size == 1)
+  claim (result is :symmetric) == (findings.is_exhaustive and 1 < findings.stacks.size <= turns)
+  claim (result is :several) == (findings.stacks.size > turns)
 
   if findings.stacks.size > turns { return :several }
   if findings.stacks.is_empty() or not findings.is_exhaustive { return :unsettled }

@@ -68,14 +68,15 @@ pub data Limits { stacks: Int, steps: Int, cards: Int = max_cards }
 // The stacks have no completely hidden cards. If the search was exhaustive, there are no others.
 pub data Findings { stacks: List<Stack> = [], steps: Int = 0, is_exhaustive: Bool = true }
 
+pub spec fn Findings.is_true_of(self, size: Grid, fits: [Fit]) -> Bool {
+  are_solutions(size, fits, @stacks) and every layers: Stack {
+    if @is_exhaustive and is_solution(size, fits, layers) { @stacks.has(layers) }
+  }
+}
+
 pub fn solve(size: Grid, fits: [Fit], limits: Limits) -> Findings {
   require fits.size <= max_cards
-  claim are_solutions(size, fits, result.stacks)
-  claim if result.is_exhaustive {
-    every layers: Stack {
-      if is_solution(size, fits, layers) { result.stacks.has(layers) }
-    }
-  }
+  claim result.is_true_of(size, fits)
 
   var search = Search { size, fits, limits }
   unused = (u64(1) << fits.size) - 1
@@ -193,7 +194,7 @@ pub spec fn is_solution(size: Grid, fits: [Fit], layers: [Layer]) -> Bool {
   is_well_laid(size, fits, layers) and open_under(size, fits, layers) == 0
 }
 
-pub spec fn are_solutions(size: Grid, fits: [Fit], stacks: [Stack]) -> Bool {
+spec fn are_solutions(size: Grid, fits: [Fit], stacks: [Stack]) -> Bool {
   every i in 0..stacks.size {
     is_solution(size, fits, stacks[i]) and every earlier in 0..i { stacks[earlier] != stacks[i] }
   }
