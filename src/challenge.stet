@@ -83,22 +83,31 @@ const default_steps = 1_000_000
 
 // `planned` is a stack that shows the picture. It's the answer unless a shorter one is found, since
 // a challenge is only as hard as its easiest answer.
+pub fn easiest_answer(deck: [Card], size: Grid, picture: Paint, planned: Stack) -> Stack {
+  fits = deck.map(piece => Fit.new(piece, picture))
+  for cards in 1..planned.size {
+    limits = Limits { stacks: 1, steps: default_steps, cards }
+    if solver.solve(size, fits, limits).stacks is [found] { return found }
+  }
+
+  planned
+}
+
 pub fn Challenge.new(
   deck: [Card],
   size: Grid,
   picture: Picture,
-  planned: Stack,
+  answer: Stack,
   steps: Int = default_steps,
 ) -> Challenge {
   require deck.all(piece => piece.size == size)
-  claim result.picture == picture, result.is_true_of(deck, size)
+  claim result.picture == picture, result.answer == answer, result.is_true_of(deck, size)
 
   fits = deck.map(piece => Fit.new(piece, picture.paint))
   prove solver.are_fits(fits, deck, size, picture.paint)
   turns = picture.paint.turns_to(picture.paint, size)
   findings = solver.solve(size, fits, Limits { stacks: turns.size + 1, steps })
   uniqueness = judge(findings, turns.size)
-  answer = shortest_stack(size, fits, planned.size - 1, steps) else planned
   if not stack.shows(deck, answer, size, picture.paint) {
     panic("an answer doesn't show its picture")
   }
@@ -139,14 +148,4 @@ fn judge(findings: Findings, turns: Size) -> Uniqueness {
   if findings.stacks.size > turns { return :several }
   if findings.stacks.is_empty() or not findings.is_exhaustive { return :unsettled }
   if findings.stacks.size == 1 { :unique } else { :symmetric }
-}
-
-fn shortest_stack(size: Grid, fits: [Fit], most_cards: Int, steps: Int) -> Stack? {
-  for cards in 1..=most_cards {
-    if solver.solve(size, fits, Limits { stacks: 1, steps, cards }).stacks is [found] {
-      return found
-    }
-  }
-
-  none
 }

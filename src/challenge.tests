@@ -6,7 +6,9 @@ expect [1, 2, 3, 4, 5, 26].map(cards => grade_for(cards).stars) == [1, 1, 2, 3, 
 fn a_on_b(third: Card, steps: Int = default_steps) -> Challenge {
   deck = [small_card("RG  ", "KK  "), small_card("YYB.", "PPPP"), third]
   planned: Stack = [Layer { card: 0, pose: 0 }, Layer { card: 1, pose: 0 }]
-  Challenge.new(deck, two_by_two, Picture { name: "", paint: small_paint("RGB.") }, planned, steps)
+  paint = small_paint("RGB.")
+  answer = easiest_answer(deck, two_by_two, paint, planned)
+  Challenge.new(deck, two_by_two, Picture { name: "", paint }, answer, steps)
 }
 
 test "a spare card that can only hide leaves the answer unique" {
@@ -30,7 +32,8 @@ test "a challenge is unique just when trying every stack finds one answer" (worl
   (deck, paint) = world.deal()
   answers = model.answers(deck, paint).keys()
   planned = answers.last() else return
-  made = Challenge.new(deck, deck[0].size, Picture { name: "", paint }, planned)
+  answer = easiest_answer(deck, deck[0].size, paint, planned)
+  made = Challenge.new(deck, deck[0].size, Picture { name: "", paint }, answer)
   turns = [0, 1, 2, 3].map(quarters => stack.turned(planned, quarters))
   expect (made.uniqueness is :unique) == (answers.size == 1)
   expect (made.uniqueness is :several) == answers.any(other => not turns.has(other))

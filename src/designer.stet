@@ -87,10 +87,12 @@ fn attempt(gallery: Gallery, settings: Settings, turn: Size) -> Puzzle? {
   if sketch.faults() > 0 { return none }
 
   deck = rivals.finish(sketch, settings.changes, edit rng)
+  answers =
+    sketch.goals.map(goal => challenge.easiest_answer(deck, gallery.size, goal.picture, goal.plan))
   var challenges = List<Challenge>()
   for i, picture in gallery.pictures {
-    plan = stack.turned(sketch.goals[sources[i].original].plan, sources[i].quarters)
-    challenges.push(Challenge.new(deck, gallery.size, picture, plan))
+    answer = stack.turned(answers[sources[i].original], sources[i].quarters)
+    challenges.push(Challenge.new(deck, gallery.size, picture, answer))
   }
 
   challenges.sort_by(made => made.answer.size)

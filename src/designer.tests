@@ -105,3 +105,13 @@ test "the earliest of the best attempts wins, in whatever order they finish" (se
   for turn in order { contest.judge(Entry { turn, puzzle: outcomes[turn] }) }
   expect contest.best.turn == 2 and contest.next_turn() is none
 }
+
+// So few cells leave room for shorter answers than the planned ones, and often for several.
+test "a turned copy shares its picture's stack even where a shorter one turns up" {
+  gallery =
+    pictures.parse("a:\nK.\n..\nb:\nKK\n..\nc:\nKK\nK.\nb turned:\n.K\n.K\nc turned:\n.K\nKK")
+  puzzle = design(gallery, quick(8, each(1..=6))) else panic("no deck")
+  answers = Map.of(puzzle.challenges, made => (made.picture.name, made.answer))
+  expect answers.get("b turned") == stack.turned(answers.get("b") else [], 1)
+  expect answers.get("c turned") == stack.turned(answers.get("c") else [], 2)
+}

@@ -48,8 +48,10 @@ fn attempt(gallery: Gallery, settings: Settings, deepest: Depth, number: Size) -
   deck = rivals.finish(sketch, settings.changes, edit rng)
   var challenges = List<Challenge>()
   for i, picture in gallery.pictures {
-    plan = stack.turned(sketch.goals[sources[i].original].plan, sources[i].quarters)
-    challenges.push(Challenge.new(deck, gallery.size, picture, plan))
+    goal = sketch.goals[sources[i].original]
+    easiest = challenge.easiest_answer(deck, gallery.size, goal.picture, goal.plan)
+    answer = stack.turned(easiest, sources[i].quarters)
+    challenges.push(Challenge.new(deck, gallery.size, picture, answer))
   }
 
   challenges.sort_by(made => made.answer.size)
