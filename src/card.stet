@@ -69,6 +69,8 @@ pub fn is_one_piece(rim: Cells, solid: Cells) -> Bool {
       if falls_out(rim, solid, piece) { piece & held == 0 }
     }
 
+    decreases u64.max_value() - held
+
     grown = held | (grid.neighbors(held) & solid)
     prove every piece: Cells {
       if falls_out(rim, solid, piece) { piece & grown == 0 }

@@ -25,8 +25,35 @@ pub fn Settings.lengthened(self, times: Size) -> Settings {
   Settings { ..self, passes: @passes * times, changes: @changes * times }
 }
 
-// The challenges are in order, from the easiest.
-pub data Puzzle { size: Grid, deck: List<Card>, challenges: List<Challenge> }
+pub type Puzzle {
+  pub readonly size: Grid,
+  pub readonly deck: List<Card>,
+  pub readonly challenges: List<Challenge>,
+}
+  // The cards that are printed are the ones that the answers and marks were worked out for.
+  claim every made in @challenges { made.is_true_of(@deck, @size) }
+  claim stack.all_have_size(@deck, @size)
+
+// Puts the challenges in order, from the easiest.
+pub fn Puzzle.new(size: Grid, take deck: List<Card>, take challenges: List<Challenge>) -> Puzzle {
+  proved require stack.all_have_size(deck, size),
+    every made in challenges { made.is_true_of(deck, size) }
+  claim result.deck == old deck, is_permutation(result.challenges, old challenges)
+  claim every i in 1..result.challenges.size {
+    result.challenges[i - 1].answer.size <= result.challenges[i].answer.size
+  }
+
+  challenges.sort_by(made => made.answer.size)
+  Puzzle { size, deck, challenges }
+}
+
+spec fn Puzzle.has_every_picture(self, gallery: Gallery) -> Bool {
+  @size == gallery.size
+    and @challenges.size == gallery.pictures.size
+    and every picture in gallery.pictures {
+      any made in @challenges { made.picture == picture }
+    }
+}
 
 // Tries deep stacks first, and returns the earliest attempt of those with the most unrivaled
 // challenges. Returns none if no attempt could show every picture.
@@ -78,6 +105,8 @@ fn Puzzle.unrivaled_count(self) -> Int {
 }
 
 fn attempt(gallery: Gallery, settings: Settings, turn: Size) -> Puzzle? {
+  claim if result is some(puzzle) { puzzle.has_every_picture(gallery) }
+
   deepest: Depth = min(max_depth, settings.cards) - turn / settings.attempts
   number = turn % settings.attempts
   var rng = random.stream(settings.seed, number * max_depth + deepest)
@@ -91,12 +120,16 @@ fn attempt(gallery: Gallery, settings: Settings, turn: Size) -> Puzzle? {
     sketch.goals.map(goal => challenge.easiest_answer(deck, gallery.size, goal.picture, goal.plan))
   var challenges = List<Challenge>()
   for i, picture in gallery.pictures {
+    invariant challenges.size == i
+    invariant every k in 0..i {
+      challenges[k].picture == gallery.pictures[k] and challenges[k].is_true_of(deck, gallery.size)
+    }
+
     answer = stack.turned(answers[sources[i].original], sources[i].quarters)
     challenges.push(Challenge.new(deck, gallery.size, picture, answer))
   }
 
-  challenges.sort_by(made => made.answer.size)
-  Puzzle { size: gallery.size, deck, challenges }
+  Puzzle.new(gallery.size, deck, challenges)
 }
 
 type Source { original: Size, quarters: Size }

@@ -1,6 +1,7 @@
-import ./model { Few }
+import ./model { small_card, small_paint, two_by_two }
 import ./pictures
 import ./plain/designer as plain
+import ./stack { Layer, Stack }
 
 fn quick(cards: CardCount, seed: Int = 1) -> Settings {
   Settings { cards, seed, attempts: 3, passes: 30, changes: 500 }
@@ -114,4 +115,18 @@ test "a turned copy shares its picture's stack even where a shorter one turns up
   answers = Map.of(puzzle.challenges, made => (made.picture.name, made.answer))
   expect answers.get("b turned") == stack.turned(answers.get("b") else [], 1)
   expect answers.get("c turned") == stack.turned(answers.get("c") else [], 2)
+}
+
+test "challenges go from the fewest cards to the most, and otherwise keep their order" {
+  deck = [small_card("RG  ", "KK  "), small_card("YYB.", "PPPP"), small_card("O   ", "O   ")]
+  (a1, a5, b1) =
+    (Layer { card: 0, pose: 0 }, Layer { card: 0, pose: 4 }, Layer { card: 1, pose: 0 })
+  answers: [(Str, Stack)] = [("RGB.", [a1, b1]), ("YYB.", [b1]), ("KKB.", [a5, b1])]
+  challenges = answers.map(((name, answer)) => {
+    Challenge.new(deck, two_by_two, Picture { name, paint: small_paint(name) }, answer)
+  })
+
+  puzzle = Puzzle.new(two_by_two, copy deck[..], challenges)
+  expect puzzle.challenges.map(made => made.picture.name) == ["YYB.", "RGB.", "KKB."]
+  expect puzzle.spare_cards() == [2]
 }

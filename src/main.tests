@@ -62,7 +62,7 @@ test "a disk that fills partway is reported, and no challenge is listed" with sc
 fn large_puzzle() -> Puzzle {
   size = Grid { width: 8, height: 8 }
   piece = Card { size, solid: size.rim(), front: Paint {}, back: Paint {} }
-  Puzzle { size, deck: List.filled(26, piece), challenges: [] }
+  Puzzle.new(size, List.filled(26, piece), [])
 }
 
 fn disk_with_old_pages() -> FakeDisk {

@@ -9,7 +9,7 @@ fn printed(name: Str) -> Text {
     Layer { card: 0, pose: 4 },
     Layer { card: 1, pose: 0 },
   ])
-  pages = document(Puzzle { size: two_by_two, deck: copy deck[..], challenges: [made] })
+  pages = document(Puzzle.new(two_by_two, copy deck[..], [made]))
   pages.into_text() else panic("it isn't UTF-8")
 }
 

@@ -55,7 +55,7 @@ fn attempt(gallery: Gallery, settings: Settings, deepest: Depth, number: Size) -
   }
 
   challenges.sort_by(made => made.answer.size)
-  Puzzle { size: gallery.size, deck, challenges }
+  Puzzle.new(gallery.size, deck, challenges)
 }
 
 type Source { original: Size, quarters: Size }
