@@ -1,9 +1,9 @@
-import ./card
+import ./card { Card }
 import ./grid { Grid }
 import ./model
+import ./paint { Paint }
 import ./plain/anneal as plain
-import ./grid
-import ./card
+import ./quality
 
 test "four noisy pictures fit on five cards, in stacks of the depths that were asked for" {
   size = each(grid.Grid { width: 5, height: 5 }, grid.Grid { width: 6, height: 4 })
@@ -20,7 +20,8 @@ test "even a crowded deck that's stopped early has whole cards with windows" (
   var rng = random.new(seed)
   sketch = anneal(model.noise(size, 5, seed), 2, [2; 5], 2, edit rng)
   for solid in [sketch.solid(0), sketch.solid(1)] {
-    expect card.is_one_piece(size.rim(), solid) and solid != 0 and solid != size.cells()
+    expect card.is_one_piece(size.rim(), solid)
+    expect quality.is_balanced(Card { size, solid, front: Paint {}, back: Paint {} })
   }
 }
 

@@ -5,12 +5,13 @@ import random
 import ./anneal
 import ./card { Card }
 import ./challenge { Challenge }
-import ./draft { Depth, max_depth }
+import ./draft { Depth, Goal, max_depth }
 import ./grid { Grid }
 import ./paint { Paint }
 import ./pictures { Gallery, Picture }
+import ./quality
 import ./rivals
-import ./stack { CardCount }
+import ./stack { CardCount, Stack }
 
 // The same settings give the same puzzle, on any number of cores.
 pub data Settings {
@@ -106,6 +107,9 @@ fn Puzzle.unrivaled_count(self) -> Int {
 
 fn attempt(gallery: Gallery, settings: Settings, turn: Size) -> Puzzle? {
   claim if result is some(puzzle) { puzzle.has_every_picture(gallery) }
+  claim if result is some(puzzle) {
+    puzzle.deck.size == settings.cards and every piece in puzzle.deck { quality.is_balanced(piece) }
+  }
 
   deepest: Depth = min(max_depth, settings.cards) - turn / settings.attempts
   number = turn % settings.attempts
@@ -116,8 +120,11 @@ fn attempt(gallery: Gallery, settings: Settings, turn: Size) -> Puzzle? {
   if sketch.faults() > 0 { return none }
 
   deck = rivals.finish(sketch, settings.changes, edit rng)
-  answers =
-    sketch.goals.map(goal => challenge.easiest_answer(deck, gallery.size, goal.picture, goal.plan))
+  if deck.size != settings.cards or not deck.all(piece => quality.is_balanced(piece)) {
+    panic("a deck has the wrong number of cards or windows")
+  }
+
+  answers = sketch.goals.map(goal => answer_for(deck, gallery.size, goal))
   var challenges = List<Challenge>()
   for i, picture in gallery.pictures {
     invariant challenges.size == i
@@ -130,6 +137,16 @@ fn attempt(gallery: Gallery, settings: Settings, turn: Size) -> Puzzle? {
   }
 
   Puzzle.new(gallery.size, deck, challenges)
+}
+
+fn answer_for(deck: [Card], size: Grid, goal: Goal) -> Stack {
+  claim quality.is_shared_fairly(deck, goal.plan, size)
+
+  if not quality.is_shared_fairly(deck, goal.plan, size) {
+    panic("a planned card shows too little")
+  }
+
+  challenge.easiest_answer(deck, size, goal.picture, goal.plan)
 }
 
 type Source { original: Size, quarters: Size }

@@ -116,3 +116,8 @@ test "prices are right with more links than a group has, and more votes than fit
 }
 
 expect [2, 3, 4, 5].map(depth => fair_share(Grid { width: 6, height: 6 }, depth)) == [9, 6, 5, 4]
+
+test "a share is the fewest cells that make half of an even split" (size: Grid, depth: Depth) {
+  share = fair_share(size, depth)
+  expect 2 * depth * (share - 1) < size.width * size.height <= 2 * depth * share
+}

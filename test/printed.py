@@ -50,6 +50,11 @@ def check_one_piece(rows):
     assert not loose, f"{loose} would fall out"
 
 
+def check_balanced(rows):
+    part = len(solid(rows)) / (len(rows) * len(rows[0]))
+    assert 1 / 4 <= part <= 7 / 8, f"{part} of a card is solid"
+
+
 def make_cards(page):
     """Returns, for each label, the solid squares of its card when that label is upright on top."""
     views = {}
@@ -63,6 +68,7 @@ def make_cards(page):
         folded_back = [row[::-1] for row in read_rows(back)]
         assert solid(folded_back).keys() == solid(read_rows(front)).keys(), "windows don't meet"
         check_one_piece(read_rows(front))
+        check_balanced(read_rows(front))
         for face in front, back:
             check_centered(face)
             for label in face.iter("text"):
