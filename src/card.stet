@@ -58,9 +58,7 @@ pub fn Card.view(self, pose: Pose) -> View {
 
 // Says whether every solid cell is joined, edge to edge, to the rim, which the frame holds.
 pub fn is_one_piece(rim: Cells, solid: Cells) -> Bool {
-  claim if result {
-    every piece: Cells { not falls_out(rim, solid, piece) }
-  }
+  claim result == every piece: Cells { not falls_out(rim, solid, piece) }
 
   var held = solid & rim
   while held != solid {
@@ -69,6 +67,7 @@ pub fn is_one_piece(rim: Cells, solid: Cells) -> Bool {
       if falls_out(rim, solid, piece) { piece & held == 0 }
     }
 
+    invariant held & ~solid == 0 and solid & rim & ~held == 0
     decreases u64.max_value() - held
 
     grown = held | (grid.neighbors(held) & solid)
@@ -78,6 +77,7 @@ pub fn is_one_piece(rim: Cells, solid: Cells) -> Bool {
       loose_piece_is_not_reached(rim, solid, held, piece)
     }
 
+    proof unreached_cells_fall_out(rim, solid, held)
     if grown == held { return false }
     held = grown
   }
@@ -96,5 +96,12 @@ spec fn falls_out(rim: Cells, solid: Cells, piece: Cells) -> Bool {
 proof fn loose_piece_is_not_reached(rim: Cells, solid: Cells, held: Cells, piece: Cells) {
   claim if falls_out(rim, solid, piece) and held & ~solid == 0 and piece & held == 0 {
     piece & (held | (grid.neighbors(held) & solid)) == 0
+  } by bits
+}
+
+proof fn unreached_cells_fall_out(rim: Cells, solid: Cells, held: Cells) {
+  require held != solid, held & ~solid == 0, solid & rim & ~held == 0
+  claim if held | (grid.neighbors(held) & solid) == held {
+    falls_out(rim, solid, solid & ~held)
   } by bits
 }
