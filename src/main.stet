@@ -21,6 +21,23 @@ data Options {
 Options is cli.Cli { file as "PICTURES", cards as "-c --cards", out as "-o --out" }
 
 fn main() -> u8 {
+  // All that it writes is the designer's puzzle, and never over the pictures.
+  claim never uses files except [files.read, save_pages]
+  claim before save_pages(_, saved) {
+    any designer.design(_, _) returned made { made is some(puzzle) and identical(puzzle, saved) }
+  }
+
+  claim before save_pages(out, _) {
+    any io.read_text(input) returned _ { io.is_same_file(input, out) returned false }
+  }
+
+  // It only lists challenges once their pages are saved, and never hides a save that failed.
+  claim before summary(listed) {
+    any save_pages(_, saved) returned _ { identical(saved, listed) }
+  }
+
+  claim if result == 0 { save_pages never failed }
+
   options = cli.read<Options>("windowcards") catch e { return cli.report(e) }
   text = io.read_text(options.file.path()) catch e { return io.report(2, "windowcards: {e}") }
   gallery = pictures.parse(text) catch e {
