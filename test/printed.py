@@ -5,11 +5,13 @@ import html
 import os
 import random
 import re
+import string
 import subprocess
 from xml.etree import ElementTree
 
 INKS = {"#ffffff": ".", "#d92b2b": "R", "#f58a1f": "O", "#ffde3b": "Y",
         "#2fa866": "G", "#4aa3e8": "B", "#6f3fa8": "P", "#222222": "K"}
+GRADES = {2: "★ easy", 3: "★★ medium", 4: "★★★ hard", 5: "★★★★ expert"}
 
 
 def read_rows(element):
@@ -55,6 +57,16 @@ def check_balanced(rows):
     assert 1 / 4 <= part <= 7 / 8, f"{part} of a card is solid"
 
 
+def upright_after(face, label):
+    """Returns the quarter turns clockwise that bring this label upright onto the top edge."""
+    outline, first_square, *_ = face.iter("rect")
+    degrees, *pivot = map(float, re.fullmatch(r"rotate\((.*)\)", label.get("transform"))[1].split())
+    assert pivot == [int(outline.get("width")) / 2, int(outline.get("height")) / 2]
+    assert float(label.get("x")) == pivot[0]
+    assert 0 < float(label.get("y")) < int(first_square.get("y"))
+    return int(-degrees) // 90 % 4
+
+
 def make_cards(page):
     """Returns, for each label, the solid squares of its card when that label is upright on top."""
     views = {}
@@ -72,20 +84,22 @@ def make_cards(page):
         for face in front, back:
             check_centered(face)
             for label in face.iter("text"):
-                degrees = int(re.match(r"rotate\((-?\d+)", label.get("transform"))[1])
-                views[label.text] = solid(turn(read_rows(face), -degrees // 90 % 4))
+                assert label.text not in views, "a label is printed twice"
+                views[label.text] = solid(turn(read_rows(face), upright_after(face, label)))
     return views
 
 
-def answers(views, target, laid=(), covered=frozenset()):
+def answers(views, target, most_cards=26, laid=(), covered=frozenset()):
     if len(covered) == len(target):
         yield laid
+        return
+    if len(laid) == most_cards:
         return
     for label, view in views.items():
         seen = view.keys() - covered
         is_free = all(label[0] != above[0] for above in laid)
         if is_free and seen and all(view[at] == target[at] for at in seen):
-            yield from answers(views, target, laid + (label,), covered | seen)
+            yield from answers(views, target, most_cards, laid + (label,), covered | seen)
 
 
 def true_mark(views, rows):
@@ -96,23 +110,51 @@ def true_mark(views, rows):
     return "unique" if count == 1 else "one answer, which also works turned"
 
 
+def check_figures(solution, views, rows):
+    """An answer draws each card as its label lays it, with the hidden squares shaded."""
+    figures = re.findall(r"<figure>.*?</figure>", solution, re.S)
+    *layers, target = map(ElementTree.fromstring, figures)
+    assert read_rows(target) == rows
+    covered = set()
+    for figure in layers:
+        view = views[figure.find("figcaption").text]
+        assert solid(read_rows(figure)) == view
+        shaded = {tuple(int(rect.get(axis)) // int(rect.get("width")) for axis in "yx")
+                  for rect in figure.iter("rect") if rect.get("fill-opacity")}
+        assert shaded == covered & view.keys()
+        covered |= view.keys()
+
+
+def check_summary(summary, listed, cards):
+    """The terminal has the same challenges as the pages, and names the spare cards."""
+    expected = [f"{number} {name} {GRADES[len(labels)].split()[1]} {' on '.join(labels)} {mark}"
+                for number, (name, labels, mark) in enumerate(listed, 1)]
+    used = {label[0] for _, labels, _ in listed for label in labels}
+    if spares := sorted(set(string.ascii_uppercase[:cards]) - used):
+        expected.append(f"In none of these answers: {', '.join(spares)}")
+    assert [" ".join(line.split()) for line in summary.splitlines()[1:]] == expected
+
+
 def check(pictures, cards):
     """Returns the marks that were printed."""
     with open("pictures.txt", "w") as file:
         for name, rows in pictures.items():
             print(f"{name}:", *map("".join, rows), sep="\n", file=file)
     command = [os.environ["PROGRAM"], "pictures.txt", "--cards", str(cards), "--out", "pages.html"]
-    subprocess.run(command, check=True)
+    summary = subprocess.check_output(command, text=True)
     with open("pages.html", encoding="utf-8") as file:
         page = file.read()
 
     views = make_cards(page)
-    assert len({label[0] for label in views}) == cards
+    first = next(iter(pictures.values()))
+    poses = "12345678" if len(first) == len(first[0]) else "1357"
+    assert views.keys() == {name + n for name in string.ascii_uppercase[:cards] for n in poses}
     challenges = re.findall(r'<div class="challenge">(.*?)</div>', page, re.S)
     solutions = re.findall(r'<div class="answer">(.*?)</div>', page, re.S)
-    unprinted, marks = dict(pictures), set()
-    for challenge, solution in zip(challenges, solutions):
-        title = re.search(r"<h2>\d+\. (.*?)</h2>", challenge)
+    assert len(challenges) == len(solutions) == len(pictures)
+    unprinted, listed = dict(pictures), []
+    for number, (challenge, solution) in enumerate(zip(challenges, solutions), 1):
+        title = re.search(rf"<h2>{number}\. (.*?)</h2>", challenge)
         assert title[0] in solution
         rows = unprinted.pop(html.unescape(title[1]))
         drawn = ElementTree.fromstring(re.search(r"<svg.*</svg>", challenge, re.S)[0])
@@ -120,18 +162,22 @@ def check(pictures, cards):
 
         labels = re.findall(r"<figcaption>([A-Z]\d)<", solution)
         assert len({label[0] for label in labels}) == len(labels), "a card is used twice"
-        assert f", {len(labels)} card" in challenge
+        assert f"<p>{GRADES[len(labels)]}, {len(labels)} cards</p>" in challenge
         table = {}
         for label in reversed(labels):
             table.update(views[label])
         assert table == solid(rows), f"{labels} doesn't show {title[1]}"
+        check_figures(solution, views, rows)
+        assert not any(answers(views, solid(rows), len(labels) - 1)), "there's a shorter answer"
 
         mark = re.search(r'<p class="mark">(.*?)</p>', challenge)[1]
         assert mark == true_mark(views, rows), f"{title[1]} is wrongly marked {mark}"
-        marks.add(mark)
+        listed.append((html.unescape(title[1]), labels, mark))
 
     assert not unprinted
-    return marks
+    assert listed == sorted(listed, key=lambda one: (len(one[1]), list(pictures).index(one[0])))
+    check_summary(summary, listed, cards)
+    return {mark for _, _, mark in listed}
 
 
 def noise(count, width, height, colors=".ROYGBPK"):
@@ -146,3 +192,9 @@ assert check(noise(4, 8, 3), cards=4) == {"unique"}
 assert check(noise(4, 4, 7), cards=4) == {"unique"}
 assert check(noise(1, 4, 4, "R"), cards=3) == {"one answer, which also works turned"}
 assert "several answers" in check(noise(10, 2, 2, "K."), cards=6)
+assert check(noise(2, 5, 5), cards=12) == {"unique"}  # at least five spare cards
+
+# A pinwheel looks the same after each quarter turn, and an S only after a half turn.
+turnable = {"Pinwheel": [".G..", "...G", "G...", "..G."], "S": ["BBBB", "B...", "...B", "BBBB"]}
+assert (check({name: list(map(list, rows)) for name, rows in turnable.items()}, cards=4)
+        == {"one answer, which also works turned"})
