@@ -36,3 +36,29 @@ test "damaged input is read or refused, and never panics" (position: u8, byte: u
   input[Int(position) % input.size] = byte
   _ = parse(input.utf8_lossy()) catch error { expect 1 <= error.line_number <= 8 }
 }
+
+type Faces = List<[Color; 64]> where 1 <= it.size <= 4
+
+test "every picture is read in order, with each color where it was written" (
+  size: Grid,
+  faces: Faces,
+) {
+  var text = ""
+  for number, colors in faces {
+    text.add("picture {number}:\n")
+    for row in 0..size.height {
+      for column in 0..size.width { text.push(colors[8 * row + column].letter) }
+      text.add("\n")
+    }
+  }
+
+  gallery = parse(text)
+  expect gallery.size == size and gallery.pictures.size == faces.size
+  for number, picture in gallery.pictures {
+    expect picture.name == "picture {number}"
+    for cell in 0..64 {
+      is_inside = cell / 8 < size.height and cell % 8 < size.width
+      expect picture.paint.color(cell) == if is_inside { faces[number][cell] } else { :white }
+    }
+  }
+}
