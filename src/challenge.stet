@@ -104,7 +104,6 @@ pub fn Challenge.new(
   claim result.picture == picture, result.answer == answer, result.is_true_of(deck, size)
 
   fits = deck.map(piece => Fit.new(piece, picture.paint))
-  prove solver.are_fits(fits, deck, size, picture.paint)
   turns = picture.paint.turns_to(picture.paint, size)
   findings = solver.solve(size, fits, Limits { stacks: turns.size + 1, steps })
   uniqueness = judge(findings, turns.size)

@@ -111,8 +111,6 @@ pub fn Grid.place(self, cells: Cells, pose: Pose) -> Cells {
   claim result & ~@cells() == 0 by bits
   claim every spot in 0..64 {
     has(result, spot) == (@contains(spot) and has(cells, @origin(pose, spot)))
-  } by {
-    placed_by_cell(self, cells, pose, result, spot)
   }
 
   face_up = if is_flipped(pose) { @mirror(cells) } else { cells }

@@ -18,13 +18,11 @@ pub fn Fit.new(piece: Card, picture: Paint) -> Fit {
   var fit = Fit { solid: [0; 8], wrong: [0; 8] }
   for pose in 0..8 {
     invariant every done in 0..pose { fit.describes_pose(piece, picture, done) }
-    invariant every later in pose..8 { fit.solid[later] == 0 and fit.wrong[later] == 0 }
 
     if not piece.size.allows(pose) { continue }
     view = piece.view(pose)
     fit.solid[pose] = view.solid
     fit.wrong[pose] = view.solid & view.paint.differences(picture)
-    prove every cell in 0..64 { view.color(cell) == piece.seen(pose, cell) }
     prove fit.describes_pose(piece, picture, pose)
   }
 
@@ -80,7 +78,6 @@ pub fn solve(size: Grid, fits: [Fit], limits: Limits) -> Findings {
 
   var search = Search { size, fits, limits }
   unused = (u64(1) << fits.size) - 1
-  prove every card in 0..64 { grid.has(unused, card) == (card < fits.size) }
   search.extend(size.cells(), unused)
   search.findings
 }
@@ -115,6 +112,9 @@ simd fn Search.extend(edit self, open: Cells, unused: u64) {
   }
 
   @findings.steps += 1
+
+  // The invariants say that every solution is found unless it goes on by one of the layers that are
+  // left. Their terms are in proofs/search.stet.
   var cards = unused
   proof all_are_left(self, open, unused)
   while cards != 0 {
@@ -137,11 +137,7 @@ simd fn Search.extend(edit self, open: Cells, unused: u64) {
       @lay(layer, open, unused)
       proof one_is_tried(old self, before, self, layer, left, Choices { cards, card, poses })
     }
-
-    proof card_is_tried(self, cards, card)
   }
-
-  proof none_are_left(old self, self, open, unused)
 }
 
 inline fn Search.lay(edit self, layer: Layer, open: Cells, unused: u64) {
@@ -149,9 +145,7 @@ inline fn Search.lay(edit self, layer: Layer, open: Cells, unused: u64) {
   proved require grid.has(unused, layer.card), @fits[layer.card].fits_under(open, layer.pose)
   claim @has_explored(old self, @laid + [layer])
 
-  spec before = self
   @laid.push(layer)
-  proof one_more_layer(before, self, layer, open, unused)
   @extend(open & ~@fits[layer.card].solid[layer.pose], unused & ~grid.only(layer.card))
   _ = @laid.pop()
 }
@@ -167,6 +161,8 @@ inline fn pop_bit(edit bits: u64) -> Cell {
   bits &= bits - 1
   lowest
 }
+
+// The rest says what the search finds, first in its own masks and then as a visitor sees it.
 
 // Says whether the card shows something in this pose, and nothing that's wrong.
 spec fn Fit.fits_under(self, open: Cells, pose: Pose) -> Bool {
@@ -232,7 +228,6 @@ pub proof fn answer_is_a_solution(
   claim is_solution(size, fits, without_hidden(deck, layers))
 
   open_cells_show_the_table(fits, deck, size, picture, layers)
-  prove is_right_so_far(deck, layers, size, picture)
   right_so_far_is_well_laid(fits, deck, size, picture, layers)
   shares_a_cell(open_under(size, fits, layers), open_under(size, fits, layers))
 }

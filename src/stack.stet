@@ -45,7 +45,6 @@ pub fn shows(deck: [Card], layers: [Layer], size: Grid, picture: Paint) -> Bool 
     }
 
     if not grid.has(size.cells(), cell) { continue }
-    prove every i in 0..layers.size { views[i].color(cell) == layers[i].seen(deck, cell) }
     proof nearest_card_is_seen(deck, layers, views, cell)
     nearest = views.find_where(view => grid.has(view.solid, cell)) else return false
     if views[nearest].paint.color(cell) != picture.color(cell) { return false }
@@ -121,7 +120,6 @@ pub proof fn answer_can_be_turned(
 
   turning_moves_the_colors(deck, layers, size, quarters)
   turning_hides_the_same_cards(deck, layers, size, quarters)
-  prove can_be_built(deck, moved, size)
   prove every spot in 0..64 {
     if size.contains(spot) { color_seen(deck, moved, spot) == picture.color(spot) }
   } by {

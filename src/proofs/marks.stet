@@ -33,11 +33,6 @@ proof fn one_solution_is_unique(
   claim is_only_answer(deck, answer, size, picture)
 
   answer_is_found(fits, deck, size, picture, findings, answer)
-  prove every other: Stack {
-    if is_answer(deck, other, size, picture) { without_hidden(deck, other) == findings.stacks[0] }
-  } by {
-    answer_is_found(fits, deck, size, picture, findings, other)
-  }
 }
 
 // Each turn of the answer is another solution. If there are no more solutions than turns, those are
@@ -74,9 +69,9 @@ proof fn few_solutions_are_turns(
     answer_is_found(fits, deck, size, picture, findings, after_turning(answer, quarters))
   }
 
-  solver.answer_is_a_solution(fits, deck, size, picture, answer)
+  // There's a top card, which lies another way after each turn, so no two turns are the same.
   prove visible.size > 0
-  turns_differ(visible)
+
   pigeonhole(turns, quarters => after_turning(visible, quarters.floor_mod(4)), findings.stacks)
   prove every other: Stack {
     if is_answer(deck, other, size, picture) {
@@ -89,15 +84,6 @@ proof fn few_solutions_are_turns(
   }
 
   prove turns[0] != turns[1]
-}
-
-proof fn turns_differ(layers: [Layer]) {
-  require layers.size > 0
-  claim every one in 0..4, other in 0..4 {
-    if one != other { after_turning(layers, one) != after_turning(layers, other) }
-  } by {
-    prove after_turning(layers, one)[0].pose != after_turning(layers, other)[0].pose
-  }
 }
 
 proof fn two_solutions_differ(

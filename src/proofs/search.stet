@@ -63,16 +63,6 @@ spec fn Search.has_left(self, left: Choices) -> Bool {
     }
 }
 
-proof fn tops_are_well_laid(size: Grid, fits: [Fit], layers: [Layer], count: Int) {
-  require is_well_laid(size, fits, layers), 0 <= count <= layers.size
-  claim is_well_laid(size, fits, layers[..count])
-  decreases layers.size
-
-  if count < layers.size {
-    tops_are_well_laid(size, fits, layers[..layers.size - 1], count)
-  }
-}
-
 // A solution can only go on from its top layers by an unused card that fits.
 proof fn next_layer_fits(size: Grid, fits: [Fit], top: [Layer], layers: [Layer]) {
   require is_well_laid(size, fits, layers), top.is_prefix_of(layers), top.size < layers.size
@@ -80,9 +70,6 @@ proof fn next_layer_fits(size: Grid, fits: [Fit], top: [Layer], layers: [Layer])
   spec next = layers[top.size]
   claim next.card < fits.size, every layer in top { layer.card != next.card }
   claim fits[next.card].fits_under(open_under(size, fits, top), next.pose)
-
-  tops_are_well_laid(size, fits, layers, top.size + 1)
-  prove layers[..top.size + 1][..top.size] == top
 }
 
 proof fn nothing_lies_under_a_solution(size: Grid, fits: [Fit], top: [Layer]) {
@@ -150,26 +137,4 @@ proof fn one_is_tried(
   require after.has_explored(before, before.laid + [layer])
   require every other: Layer { left.has(other) == (was.has(other) and other != layer) }
   claim after.follows(start, after.laid), after.has_left(left)
-}
-
-proof fn card_is_tried(search: Search, cards: u64, card: Cell) {
-  require search.has_left(Choices { cards, card })
-  claim search.has_left(Choices { cards })
-}
-
-proof fn none_are_left(start: Search, search: Search, open: Cells, unused: u64) {
-  require search.is_at(open, unused), open != 0
-  require search.follows(start, search.laid), search.has_left(Choices { cards: 0 })
-  claim search.has_explored(start, search.laid)
-}
-
-proof fn one_more_layer(before: Search, after: Search, layer: Layer, open: Cells, unused: u64) {
-  require before.is_at(open, unused), grid.has(unused, layer.card)
-  require before.fits[layer.card].fits_under(open, layer.pose)
-  require after.size == before.size, after.fits == before.fits, after.findings == before.findings
-  require after.laid == before.laid + [layer]
-  claim after.is_at(
-    open & ~after.fits[layer.card].solid[layer.pose],
-    unused & ~grid.only(layer.card),
-  )
 }

@@ -64,7 +64,6 @@ proof fn layer_fits(
 
   open_cells_show_the_table(fits, deck, size, picture, above)
   prove fit.describes_pose(deck[layer.card], picture, layer.pose)
-  shares_a_cell(fit.solid[layer.pose], open)
   shares_a_cell(fit.wrong[layer.pose], open)
 }
 

@@ -1,3 +1,4 @@
+// Why the check of an answer only has to look at the first solid card in each cell.
 part of stack
 
 proof fn nearest_card_is_seen(deck: [Card], layers: [Layer], views: [View], spot: Cell) {

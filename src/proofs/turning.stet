@@ -9,7 +9,6 @@ proof fn turning_moves_a_layer(deck: [Card], layer: Layer, size: Grid, quarters:
     moved.seen(deck, spot) == layer.seen(deck, size.origin(quarters, spot))
   } by {
     size.turning_can_be_undone(quarters, spot)
-    prove size.allows(moved.pose) == size.allows(layer.pose)
     if size.allows(layer.pose) { size.turns_add_up(layer.pose, quarters, spot) }
   }
 }
@@ -66,8 +65,6 @@ proof fn turning_keeps_a_layer_hidden(
       layer.seen(deck, spot) is none or color_seen(deck, above, spot) is not none
     } by {
       size.turning_can_be_undone(quarters, spot)
-      spec landing = size.origin((4 - quarters) % 4, spot)
-      prove moved.seen(deck, landing) == layer.seen(deck, spot)
     }
   }
 }
