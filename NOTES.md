@@ -7,7 +7,7 @@
 - **Is a picture that looks the same when turned ever unique?** Taken as no, since its whole stack can be turned. It gets a mark of its own.
 - **How many cards may a deck have?** Taken as 2 to 26, since one card is no stack, and each is named by a letter.
 - **May the table show through?** Taken as no. Every cell of a picture comes from a card, even a white one.
-- **Must a seed give the same deck in a later release?** Taken as yes, so that staff can reprint a lost card. That rules out making the program faster by searching less, or in another way.
+- **Must a seed give the same deck in a later release?** Taken as yes, so that staff can reprint a lost card. That rules out making the program faster by searching less, or in another way. It doesn't rule out printing another of a challenge's answers, where it has several.
 
 ## Rules that must always hold
 1. If I stack the cards as an answer says, I see its picture, cell for cell.
