@@ -34,15 +34,15 @@ pub type Puzzle {
   // The cards that are printed are the ones that the answers and marks were worked out for.
   claim every made in @challenges { made.is_true_of(@deck, @size) }
   claim stack.all_have_size(@deck, @size)
+  claim every i in 1..@challenges.size {
+    @challenges[i - 1].answer.size <= @challenges[i].answer.size
+  }
 
 // Puts the challenges in order, from the easiest.
 pub fn Puzzle.new(size: Grid, take deck: List<Card>, take challenges: List<Challenge>) -> Puzzle {
   proved require stack.all_have_size(deck, size),
     every made in challenges { made.is_true_of(deck, size) }
   claim result.deck == old deck, is_permutation(result.challenges, old challenges)
-  claim every i in 1..result.challenges.size {
-    result.challenges[i - 1].answer.size <= result.challenges[i].answer.size
-  }
 
   challenges.sort_by(made => made.answer.size)
   Puzzle { size, deck, challenges }
