@@ -62,3 +62,7 @@ test "every picture is read in order, with each color where it was written" (
     }
   }
 }
+
+test "a picture whose name begins with # isn't joined to the one before it" {
+  expect parse("Boat:\n.K\nOO\n\n#2 Fish:\nBO\nOB") fails ParseError { line_number: 5, .. }
+}
