@@ -66,3 +66,46 @@ test "every picture is read in order, with each color where it was written" (
 test "a picture whose name begins with # isn't joined to the one before it" {
   expect parse("Boat:\n.K\nOO\n\n#2 Fish:\nBO\nOB") fails ParseError { line_number: 5, .. }
 }
+
+// A name is made of pieces that mean something else to the reader, and then a number of its own.
+table Piece | text: Str {
+  hash      | "#"
+  space     | " "
+  colon     | ":"
+  row       | "RG"
+  word      | "Boat"
+}
+
+data Written { pieces: List<Piece>, cells: [Color; 4], is_after_comment: Bool, has_comment: Bool }
+
+// So few rows make a picture of a legal size even if several run together.
+type File = List<Written> where 1 <= it.size <= 4
+
+test "whatever its name, a picture is read as it was written, or refused at that name" (
+  file: File,
+) {
+  var text = "", expected = List<Picture>(), refusable = List<Int>()
+  for number, written in file {
+    name = "{written.pieces.map(piece => piece.text).join("")}{number}"
+    if written.is_after_comment { text.add("# The next one:\n\n") }
+    text.add("{name}:\n")
+    if name.trim().starts_with("#") { refusable.push(text.count("\n")) }
+    if written.has_comment { text.add("# Note: a comment\n\n") }
+
+    var painted = Paint {}
+    for i, color in written.cells {
+      painted.set(grid.cell_at(i / 2, i % 2), color)
+      text.push(color.letter)
+      if i % 2 == 1 { text.add("\n") }
+    }
+
+    expected.push(Picture { name: name.trim(), paint: painted })
+  }
+
+  gallery = parse(text) catch error {
+    expect refusable.has(error.line_number)
+    return
+  }
+
+  expect gallery == Gallery { size: Grid { width: 2, height: 2 }, pictures: expected }
+}
