@@ -10,6 +10,7 @@ pub data Gallery { size: Grid, pictures: List<Picture> } where pictures.size > 0
 pub table Problem | message: LogLine {
   no_pictures     | "there are no pictures"
   no_name         | "a picture begins with its name and a colon, as in `Boat:`"
+  hidden_name     | "a name can't begin with #, and a comment above a row can't end with a colon"
   repeated_name   | "an earlier picture has this name"
   unknown_color   | "a cell is one of R O Y G B P K, or a period for white"
   ragged          | "this row isn't as long as the picture's first"
@@ -38,14 +39,19 @@ pub fn parse(text: Str) -> Gallery {
 }
 
 fn split_drawings(text: Str) -> List<Drawing> {
-  var drawings = List<Drawing>()
+  // If a comment looks like a name, the rows under it may not belong to the picture above it.
+  var drawings = List<Drawing>(), hidden_name: Line? = none
   for index, untrimmed in text.trim_prefix("\u{feff}").lines() {
     line = Line { number: index + 1, text: untrimmed.trim() }
-    if line.text.is_empty() or line.text.starts_with("#") { continue }
-    if line.text.strip_suffix(":") is some(name) {
+    if line.text.is_empty() { continue }
+    if line.text.starts_with("#") {
+      if line.text.ends_with(":") { hidden_name = line }
+    } else if line.text.strip_suffix(":") is some(name) {
       if name.is_blank() { fail line.error(:no_name) }
       drawings.push(Drawing { name: Line { ..line, text: name.trim() }, rows: [] })
+      hidden_name = none
     } else {
+      if hidden_name is some(comment) { fail comment.error(:hidden_name) }
       edit drawing = drawings.last() else fail line.error(:no_name)
       drawing.add_row(line)
     }

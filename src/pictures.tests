@@ -64,7 +64,12 @@ test "every picture is read in order, with each color where it was written" (
 }
 
 test "a picture whose name begins with # isn't joined to the one before it" {
-  expect parse("Boat:\n.K\nOO\n\n#2 Fish:\nBO\nOB") fails ParseError { line_number: 5, .. }
+  expect_refused("Boat:\n.K\nOO\n\n#2 Fish:\nBO\nOB", 5, :hidden_name)
+}
+
+test "a row or a whole picture can be commented out" {
+  expect parse("Boat:\n.K\n# RR\nOO\n# Fish:\n# BO\n# OB\nSun:\nYY\nYY\n# To do:")
+    == parse("Boat:\n.K\nOO\nSun:\nYY\nYY")
 }
 
 // A name is made of pieces that mean something else to the reader, and then a number of its own.
