@@ -60,16 +60,12 @@ fn main() -> u8 {
 }
 
 fn save_pages(out: Path, puzzle: Puzzle) {
-  // These two replace a file whole or not at all.
-  claim never uses files except [io.save_with, io.save]
-  claim before io.save_with(path, _, _) { identical(path, out) }
-  claim before io.save(path, _, _) { identical(path, out) }
+  // This replaces a file whole or not at all, and writes to a pipe or a device in order.
+  claim never uses files except [io.save_or_print]
+  claim before io.save_or_print(path, _) { path is some(named) and identical(named, out) }
   claim before sheets.write(drawn, _) { identical(drawn, puzzle) }
 
-  io.save_with(out, add => sheets.write(puzzle, add)) catch io.Error { reason: :invalid, .. } {
-    // A device, such as /dev/stdout, can only be saved to in one piece.
-    io.save(out, sheets.document(puzzle))
-  }
+  io.save_or_print(out, add => sheets.write(puzzle, add))
 }
 
 fn report_lost_output(e: io.Error) -> u8 { io.report(3, "windowcards: can't save the pages: {e}") }

@@ -42,12 +42,6 @@ const answers_heading = """
 
   """
 
-pub fn document(puzzle: Puzzle) -> List<u8> {
-  var bytes = List<u8>()
-  write(puzzle, piece => bytes.extend(piece))
-  bytes
-}
-
 // Passes the file to `add` a card or a challenge at a time, since all of it can take megabytes.
 pub fn write<E>(puzzle: Puzzle, add: fn([u8]) fails E) {
   add(opening)

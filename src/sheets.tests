@@ -2,6 +2,12 @@ import ./model { small_card, small_paint, two_by_two }
 import ./pictures { Picture }
 import ./stack { Layer }
 
+pub fn document(puzzle: Puzzle) -> List<u8> {
+  var bytes = List<u8>()
+  write(puzzle, piece => bytes.extend(piece))
+  bytes
+}
+
 fn printed(name: Str) -> Text {
   deck = [small_card("RG  ", "KK  "), small_card("YYB.", "PPPP")]
   picture = Picture { name, paint: small_paint("KKB.") }
