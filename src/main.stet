@@ -21,6 +21,19 @@ data Options {
 Options is cli.Cli { file as "PICTURES", cards as "-c --cards", out as "-o --out" }
 
 fn main() -> u8 {
+  // The designer gets all the pictures that were read, and the cards and seed that were asked for.
+  claim before designer.design(given, _) {
+    any pictures.parse(source) returned parsed {
+      identical(parsed, given) and any io.read_text(_) returned file { file == source }
+    }
+  }
+
+  claim before designer.design(_, settings) {
+    any cli.read<Options>(_, _, _, _, _) returned asked {
+      settings.cards == asked.cards and settings.seed == asked.seed
+    }
+  }
+
   // All that it writes is the designer's puzzle, and never over the pictures.
   claim never uses files except [files.read, save_pages]
   claim before save_pages(_, saved) {
@@ -37,6 +50,9 @@ fn main() -> u8 {
   }
 
   claim if result == 0 { save_pages never failed }
+
+  // Apart from --help, a run that reports success has saved the pages.
+  claim if result == 0 { save_pages returned _ or cli.report called }
 
   options = cli.read<Options>("windowcards") catch e { return cli.report(e) }
   text = io.read_text(options.file.path()) catch e { return io.report(2, "windowcards: {e}") }
@@ -64,6 +80,10 @@ fn save_pages(out: Path, puzzle: Puzzle) {
   claim never uses files except [io.save_or_print]
   claim before io.save_or_print(path, _) { path is some(named) and identical(named, out) }
   claim before sheets.write(drawn, _) { identical(drawn, puzzle) }
+
+  // It only returns once the save has succeeded.
+  claim if succeeds { io.save_or_print returned _ }
+  claim if succeeds { sheets.write returned _ }
 
   io.save_or_print(out, add => sheets.write(puzzle, add))
 }
