@@ -34,6 +34,19 @@ test "it saves the pages, and lists the same answer" with scenarios {
   })
 }
 
+test "more effort lengthens both parts of the search" with scenarios {
+  settings = Settings { cards: 2, seed: 5, passes: 600, changes: 20_000 }
+  expect Settings { cards: 2, seed: 5 }.lengthened(2) == settings
+
+  puzzle = designer.design(pictures.parse(flag), settings) else panic("no deck")
+  with_tool(() => {
+    expect run_command("flag -c 2 --seed 5 --effort 2 -o longer").exit_code == 0
+    expect run_command("flag -c 2 --seed 5 -o shorter").exit_code == 0
+    expect read_file("longer") == sheets.document(puzzle).into_text()
+    expect read_file("shorter") != read_file("longer")
+  })
+}
+
 test "a run that fails says why, and changes no file" with scenarios {
   with_tool(() => {
     expect run_command("plains -c 2 -o old")
