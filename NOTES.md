@@ -7,6 +7,8 @@
 - **Is a picture that looks the same when turned ever unique?** Taken as no, since its whole stack can be turned. It gets a mark of its own.
 - **How many cards may a deck have?** Taken as 2 to 26, since one card is no stack, and each is named by a letter.
 - **May the table show through?** Taken as no. Every cell of a picture comes from a card, even a white one.
+- **Does a blank line end a picture?** Taken as no, so rows may be spaced out. But if staff forget a name, or write it as `# Fish` with no colon, its rows join the picture before it. That goes unnoticed if all the pictures still come out the same size. The alternative is to refuse rows after a blank line.
+- **Is one more unique answer worth all the harder grades?** Taken as yes, so pictures that are much alike can give a puzzle whose challenges are all easy, and mostly have several answers even so. The alternative is to keep a spread of grades, which would change some seeds' decks.
 - **Must a seed give the same deck in a later release?** Taken as yes, so that staff can reprint a lost card. That rules out making the program faster by searching less, or in another way. It doesn't rule out printing another of a challenge's answers, where it has several.
 
 ## Rules that must always hold
