@@ -51,7 +51,7 @@ fn main() -> u8 {
 
   claim if result == 0 { save_pages never failed }
 
-  // Apart from --help, a run that reports success has saved the pages.
+  // A run that gets past its options, as --help doesn't, only succeeds by saving the pages.
   claim if result == 0 { save_pages returned _ or cli.report called }
 
   options = cli.read<Options>("windowcards") catch e { return cli.report(e) }
