@@ -56,6 +56,15 @@ spec fn Puzzle.has_every_picture(self, gallery: Gallery) -> Bool {
     }
 }
 
+// Tries each number of cards from `settings.cards` up, and returns the first puzzle that it gets.
+pub fn design_fewest(gallery: Gallery, settings: Settings, most_cards: CardCount) -> Puzzle? {
+  for cards in settings.cards..=most_cards {
+    if design(gallery, Settings { ..settings, cards }) is some(puzzle) { return puzzle }
+  }
+
+  none
+}
+
 // Tries deep stacks first, and returns the earliest attempt of those with the most unrivaled
 // challenges. Returns none if no attempt could show every picture.
 pub fn design(gallery: Gallery, settings: Settings) -> Puzzle? {

@@ -31,9 +31,17 @@ test "a roomy deck has a unique challenge of every grade" {
   expect puzzle.challenges.all(made => made.uniqueness is :unique)
 }
 
+const plains = "r:\nRR\nRR\no:\nOO\nOO\ny:\nYY\nYY\ng:\nGG\nGG\nb:\nBB\nBB"
+
 test "five plain colors need more cells than two cards have" {
-  gallery = pictures.parse("r:\nRR\nRR\no:\nOO\nOO\ny:\nYY\nYY\ng:\nGG\nGG\nb:\nBB\nBB")
-  expect design(gallery, quick(2)) is none
+  expect design(pictures.parse(plains), quick(2)) is none
+}
+
+test "a range gives the puzzle of the first count that has one" {
+  gallery = pictures.parse(plains)
+  expect design_fewest(gallery, quick(2), 3) is none
+  expect design(gallery, quick(4)) is some(puzzle)
+    and design_fewest(gallery, quick(2), each(4, 26)) == puzzle
 }
 
 test "the seed decides the deck" {

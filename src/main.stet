@@ -1,43 +1,50 @@
-// windowcards PICTURES --cards N --out FILE
+// windowcards PICTURES --cards N[-M] --out FILE
 import cli
 import io
 import unicode
+import ./counts { Counts }
 import ./designer { Puzzle, Settings }
 import ./pictures
 import ./sheets
-import ./stack { CardCount }
+import ./stack
 
 type Effort = Int where 1 <= it <= 1000
 
 // Designs cards with windows, which show each picture when they're stacked in the right way.
 data Options {
   file: cli.File,
-  cards: CardCount,    // how many cards the deck has
+  cards: Counts,       // how many cards the deck has, from 2 to 26, or a range to try such as 6-12
   out: cli.File,       // the HTML file to print
   seed: Int = 1,       // another seed gives another deck
   effort: Effort = 1,  // search this many times as long
 }
 
-Options is cli.Cli { file as "PICTURES", cards as "-c --cards", out as "-o --out" }
+Options is cli.Cli {
+  file as "PICTURES", cards as "-c --cards N", out as "-o --out"
+}
 
 fn main() -> u8 {
   // The designer gets all the pictures that were read, and the cards and seed that were asked for.
-  claim before designer.design(given, _) {
+  claim before designer.design_fewest(given, _, _) {
     any pictures.parse(source) returned parsed {
       identical(parsed, given) and any io.read_text(_) returned file { file == source }
     }
   }
 
-  claim before designer.design(_, settings) {
+  claim before designer.design_fewest(_, settings, most_cards) {
     any cli.read<Options>(_, _, _, _, _) returned asked {
-      settings.cards == asked.cards and settings.seed == asked.seed
+      settings.cards == asked.cards.lowest
+        and most_cards == asked.cards.highest
+        and settings.seed == asked.seed
     }
   }
 
   // All that it writes is the designer's puzzle, and never over the pictures.
   claim never uses files except [files.read, save_pages]
   claim before save_pages(_, saved) {
-    any designer.design(_, _) returned made { made is some(puzzle) and identical(puzzle, saved) }
+    any designer.design_fewest(_, _, _) returned made {
+      made is some(puzzle) and identical(puzzle, saved)
+    }
   }
 
   claim before save_pages(out, _) {
@@ -66,12 +73,13 @@ fn main() -> u8 {
     return io.report(2, "windowcards: --out would overwrite the pictures")
   }
 
-  settings = Settings { cards: options.cards, seed: options.seed }.lengthened(options.effort)
-  puzzle = designer.design(gallery, settings)
+  settings = Settings { cards: options.cards.lowest, seed: options.seed }.lengthened(options.effort)
+  puzzle = designer.design_fewest(gallery, settings, options.cards.highest)
     else return io.report(1, "windowcards: no deck was found; try more --cards, or more --effort")
 
   save_pages(out, puzzle) catch e { return report_lost_output(e) }
   Console.print(summary(puzzle))
+  if options.cards.is_range { Console.print("Cards: {puzzle.deck.size}") }
   0
 }
 

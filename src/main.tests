@@ -47,6 +47,17 @@ test "more effort lengthens both parts of the search" with scenarios {
   })
 }
 
+test "a range adds the count to the list, and leaves the pages alone" with scenarios {
+  with_tool(() => {
+    alone = run_command("flag -c 2 -o alone")
+    for range in ["2-26", "2-2"] {
+      expect run_command("flag -c {range} -o {range}")
+        == CommandResult { stdout: "{alone.stdout}Cards: 2\n" }
+      expect read_file(range) is some(pages) and read_file("alone") == pages
+    }
+  })
+}
+
 test "a run that fails says why, and changes no file" with scenarios {
   with_tool(() => {
     expect run_command("plains -c 2 -o old")
@@ -57,6 +68,7 @@ test "a run that fails says why, and changes no file" with scenarios {
     expect run_command("flag -c 2 -o ./flag") == refusal(2, "--out would overwrite the pictures")
     expect run_command("flag -c 1 -o old").exit_code == 2
     expect run_command("flag -c 27 -o old").exit_code == 2
+    expect run_command("flag -c 3-2 -o old").exit_code == 2
     expect run_command("flag -c 2 -o gone/pages").exit_code == 3
     expect read_file("old") == "kept" and read_file("flag") == flag
   })
