@@ -78,6 +78,12 @@ spec fn has_other_answer(deck: [Card], answer: [Layer], size: Grid, picture: Pai
   }
 }
 
+spec fn has_no_answer_under(deck: [Card], size: Grid, picture: Paint, cards: Int) -> Bool {
+  every other: Stack {
+    if is_answer(deck, other, size, picture) { other.size >= cards }
+  }
+}
+
 // A unique picture usually takes under ten steps.
 const default_steps = 1_000_000
 
@@ -91,6 +97,18 @@ pub fn easiest_answer(deck: [Card], size: Grid, picture: Paint, planned: Stack) 
   }
 
   planned
+}
+
+// Says whether every stack of fewer cards has been excluded. This has no limit on its steps, as
+// `easiest_answer` does, but under five cards there are only some millions of stacks to extend.
+fn needs_at_least(deck: [Card], size: Grid, picture: Paint, cards: Size) -> Bool {
+  proved require stack.all_have_size(deck, size)
+  claim if result { has_no_answer_under(deck, size, picture, cards) }
+
+  fits = deck.map(piece => Fit.new(piece, picture))
+  findings =
+    solver.solve(size, fits, Limits { stacks: 1, steps: Int.max_value(), cards: cards - 1 })
+  findings.stacks.is_empty() and findings.covers(cards - 1)
 }
 
 pub fn Challenge.new(
@@ -140,11 +158,11 @@ table grade_for(cards: Size) -> Grade {
 // `turns` is how many ways round the picture looks the same, so each answer is found that often.
 fn judge(findings: Findings, turns: Size) -> Uniqueness {
   require turns >= 1
-  claim (result is :unique) == (findings.is_exhaustive and findings.stacks.size == 1)
-  claim (result is :symmetric) == (findings.is_exhaustive and 1 < findings.stacks.size <= turns)
+  claim (result is :unique) == (findings.is_exhaustive() and findings.stacks.size == 1)
+  claim (result is :symmetric) == (findings.is_exhaustive() and 1 < findings.stacks.size <= turns)
   claim (result is :several) == (findings.stacks.size > turns)
 
   if findings.stacks.size > turns { return :several }
-  if findings.stacks.is_empty() or not findings.is_exhaustive { return :unsettled }
+  if findings.stacks.is_empty() or not findings.is_exhaustive() { return :unsettled }
   if findings.stacks.size == 1 { :unique } else { :symmetric }
 }

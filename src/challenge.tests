@@ -40,3 +40,12 @@ test "a challenge is unique just when trying every stack finds one answer" (worl
   expect made.uniqueness is not :unsettled
   expect answers.has(made.answer) and answers.all(other => other.size >= made.answer.size)
 }
+
+test "shorter stacks are excluded just when trying every stack finds none" (world: SmallWorld) {
+  (deck, paint) = world.deal()
+  answers = model.answers(deck, paint).keys()
+  for cards in 1..=5 {
+    expect needs_at_least(deck, deck[0].size, paint, cards)
+      == answers.all(answer => answer.size >= cards)
+  }
+}

@@ -63,12 +63,24 @@ inline fn Fit.poses_under(self, open: Cells) -> u64 {
 // leaves out stacks that have more than `cards`.
 pub data Limits { stacks: Int, steps: Int, cards: Int = max_cards }
 
-// The stacks have no completely hidden cards. If the search was exhaustive, there are no others.
-pub data Findings { stacks: List<Stack> = [], steps: Int = 0, is_exhaustive: Bool = true }
+// The stacks have no completely hidden cards. If a limit made the search skip some, then those have
+// at least `shortest_skipped` cards.
+pub data Findings { stacks: List<Stack> = [], steps: Int = 0, shortest_skipped: Int? = none }
+
+pub fn Findings.is_exhaustive(self) -> Bool { @shortest_skipped is none }
+
+// Says whether every stack of this many cards, or fewer, was either found or excluded.
+pub fn Findings.covers(self, cards: Int) -> Bool {
+  if @shortest_skipped is some(shortest) { cards < shortest } else { true }
+}
+
+inline fn Findings.skip(edit self, cards: Int) {
+  if @covers(cards) { @shortest_skipped = cards }
+}
 
 pub spec fn Findings.is_true_of(self, size: Grid, fits: [Fit]) -> Bool {
   are_solutions(size, fits, @stacks) and every layers: Stack {
-    if @is_exhaustive and is_solution(size, fits, layers) { @stacks.has(layers) }
+    if @covers(layers.size) and is_solution(size, fits, layers) { @stacks.has(layers) }
   }
 }
 
@@ -96,7 +108,7 @@ simd fn Search.extend(edit self, open: Cells, unused: u64) {
   claim @has_explored(old self, @laid)
 
   if @findings.stacks.size >= @limits.stacks {
-    @findings.is_exhaustive = false
+    @findings.skip(@laid.size)
     return
   }
 
@@ -107,7 +119,7 @@ simd fn Search.extend(edit self, open: Cells, unused: u64) {
   }
 
   if @findings.steps >= @limits.steps or @laid.size >= @limits.cards {
-    @findings.is_exhaustive = false
+    @findings.skip(@laid.size + 1)
     return
   }
 

@@ -29,7 +29,7 @@ test "it finds just the stacks that trying every one does" (world: SmallWorld) {
   (deck, picture) = world.deal()
   findings = solve_deck(deck, picture, generous)
   expected = model.answers(deck, picture)
-  expect findings.is_exhaustive
+  expect findings.is_exhaustive()
   expect Set.of(findings.stacks) == expected and findings.stacks.size == expected.size
 }
 
@@ -46,5 +46,6 @@ test "a search that a limit cuts short never says that it was exhaustive" (
   findings = solve_deck(deck, picture, Limits { stacks, steps, cards })
   expect findings.stacks.size <= stacks and findings.steps <= steps
   expect findings.stacks.all(layers => all.has(layers) and layers.size <= cards)
-  if findings.is_exhaustive { expect findings.stacks == all }
+  if findings.is_exhaustive() { expect findings.stacks == all }
+  expect all.all(layers => findings.stacks.has(layers) or not findings.covers(layers.size))
 }

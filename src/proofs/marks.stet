@@ -11,7 +11,7 @@ proof fn answer_is_found(
 ) {
   require solver.are_fits(fits, deck, size, picture),
     findings.is_true_of(size, fits),
-    findings.is_exhaustive
+    findings.is_exhaustive()
   require is_answer(deck, answer, size, picture), answer.size <= 1 << 48
   claim findings.stacks.has(without_hidden(deck, answer))
 
@@ -28,7 +28,7 @@ proof fn one_solution_is_unique(
 ) {
   require solver.are_fits(fits, deck, size, picture),
     findings.is_true_of(size, fits),
-    findings.is_exhaustive
+    findings.is_exhaustive()
   require is_answer(deck, answer, size, picture), answer.size <= 1 << 48, findings.stacks.size == 1
   claim is_only_answer(deck, answer, size, picture)
 
@@ -48,7 +48,7 @@ proof fn few_solutions_are_turns(
 ) {
   require solver.are_fits(fits, deck, size, picture),
     findings.is_true_of(size, fits),
-    findings.is_exhaustive
+    findings.is_exhaustive()
   require is_answer(deck, answer, size, picture),
     answer.size <= 1 << 48,
     1 < findings.stacks.size <= turns.size

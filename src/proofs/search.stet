@@ -23,7 +23,7 @@ spec fn Search.follows(self, before: Search, top: [Layer]) -> Bool {
   @size == before.size
     and @fits == before.fits
     and @laid == before.laid
-    and (before.findings.is_exhaustive or not @findings.is_exhaustive)
+    and (if before.findings.shortest_skipped is some(cards) { not @findings.covers(cards) })
     and earlier.is_prefix_of(stacks)
     and (every i in earlier.size..stacks.size { top.is_prefix_of(stacks[i]) })
     and are_solutions(@size, @fits, stacks)
@@ -31,7 +31,9 @@ spec fn Search.follows(self, before: Search, top: [Layer]) -> Bool {
 
 spec fn Search.has_explored(self, before: Search, top: [Layer]) -> Bool {
   @follows(before, top) and every layers: Stack {
-    if @findings.is_exhaustive and is_solution(@size, @fits, layers) and top.is_prefix_of(layers) {
+    if @findings.covers(layers.size)
+        and is_solution(@size, @fits, layers)
+        and top.is_prefix_of(layers) {
       @findings.stacks.has(layers)
     }
   }
@@ -54,7 +56,7 @@ spec fn Search.has_left(self, left: Choices) -> Bool {
     if @laid.is_prefix_of(found) { @has_tried(found, left) }
   })
     and every layers: Stack {
-      if @findings.is_exhaustive
+      if @findings.covers(layers.size)
           and is_solution(@size, @fits, layers)
           and @laid.is_prefix_of(layers)
           and @has_tried(layers, left) {
