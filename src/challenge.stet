@@ -1,6 +1,7 @@
 // Judges a picture against a finished deck. All that's printed about an answer comes from here, so
 // nothing that the designer believes is taken on trust.
 import ./card { Card }
+import ./demand { Grade }
 import ./grid { Grid }
 import ./paint { Paint }
 import ./pictures { Picture }
@@ -18,28 +19,51 @@ pub table Uniqueness | label: Str {
   unsettled          | "may have other answers"
 }
 
-pub table Grade | stars: Int {
-  easy          | 1
-  medium        | 2
-  hard          | 3
-  expert        | 4
-}
+// Says whether a challenge has as few answers as its picture allows.
+pub fn Uniqueness.is_unrivaled(self) -> Bool { self is :unique | :symmetric }
 
 pub type Challenge {
   pub readonly picture: Picture,
   pub readonly answer: Stack,
   pub readonly uniqueness: Uniqueness,
+  pub readonly meets_demand: Bool,
 }
 
-// The answer shows the picture, and the mark says nothing false about this deck's other stacks.
+// The answer shows the picture, and neither the mark nor `meets_demand` says anything false about
+// this deck's other stacks.
 pub spec fn Challenge.is_true_of(self, deck: [Card], size: Grid) -> Bool {
-  is_answer(deck, @answer, size, @picture.paint) and match @uniqueness {
-    :unique => is_only_answer(deck, @answer, size, @picture.paint)
-    :symmetric => is_only_answer_but_for_turns(deck, @answer, size, @picture.paint)
-      and also_works_turned(deck, @answer, size, @picture.paint)
-    :several => has_other_answer(deck, @answer, size, @picture.paint)
-    :unsettled => true
+  is_answer(deck, @answer, size, @picture.paint)
+    and match @uniqueness {
+      :unique => is_only_answer(deck, @answer, size, @picture.paint)
+      :symmetric => is_only_answer_but_for_turns(deck, @answer, size, @picture.paint)
+        and also_works_turned(deck, @answer, size, @picture.paint)
+      :several => has_other_answer(deck, @answer, size, @picture.paint)
+      :unsettled => true
+    }
+    and if @meets_demand { @is_as_demanded(deck, size) }
+}
+
+// What a demand means. It doesn't use the grades' table, so that a slip there can't change it.
+pub spec fn Challenge.is_as_demanded(self, deck: [Card], size: Grid) -> Bool {
+  has_grade = match @picture.demand.grade {
+    none => true
+    some(:easy) => is_shortest_with(2, deck, @answer, size, @picture.paint)
+    some(:medium) => is_shortest_with(3, deck, @answer, size, @picture.paint)
+    some(:hard) => is_shortest_with(4, deck, @answer, size, @picture.paint)
+    some(:expert) => is_shortest_with(5, deck, @answer, size, @picture.paint)
   }
+
+  has_grade and if @picture.demand.is_unique { @uniqueness is :unique | :symmetric }
+}
+
+spec fn is_shortest_with(
+  cards: Int,
+  deck: [Card],
+  answer: [Layer],
+  size: Grid,
+  picture: Paint,
+) -> Bool {
+  answer.size == cards and has_no_answer_under(deck, size, picture, cards)
 }
 
 spec fn is_only_answer(deck: [Card], answer: [Layer], size: Grid, picture: Paint) -> Bool {
@@ -143,7 +167,14 @@ pub fn Challenge.new(
     }
   }
 
-  Challenge { picture, answer, uniqueness }
+  has_mark = not picture.demand.is_unique or uniqueness.is_unrivaled()
+  has_grade = match picture.demand.grade {
+    none => true
+    some(grade) =>
+      answer.size == grade.cards and needs_at_least(deck, size, picture.paint, grade.cards)
+  }
+
+  Challenge { picture, answer, uniqueness, meets_demand: has_mark and has_grade }
 }
 
 pub fn Challenge.grade(self) -> Grade { grade_for(@answer.size) }

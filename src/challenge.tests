@@ -1,3 +1,4 @@
+import ./demand { Demand }
 import ./model { SmallWorld, small_card, small_paint, two_by_two }
 import ./stack { Layer }
 
@@ -48,4 +49,38 @@ test "shorter stacks are excluded just when trying every stack finds none" (worl
     expect needs_at_least(deck, deck[0].size, paint, cards)
       == answers.all(answer => answer.size >= cards)
   }
+}
+
+test "a demand is met just when trying every stack says so, whichever answer is printed" (
+  world: SmallWorld,
+) {
+  (deck, paint) = world.deal()
+  answers = model.answers(deck, paint).keys()
+  answer = answers.last() else return
+  turns = [0, 1, 2, 3].map(quarters => stack.turned(answer, quarters))
+  is_shortest = answers.all(other => other.size >= answer.size)
+  grades: [(Grade?, Bool)] = [
+    (none, true),
+    (some(:easy), is_shortest and answer.size == 2),
+    (some(:medium), is_shortest and answer.size == 3),
+    (some(:hard), false),
+  ]
+
+  for (grade, has_grade) in grades {
+    for is_unique in [false, true] {
+      picture = Picture { name: "", paint, demand: Demand { grade, is_unique } }
+      expect Challenge.new(deck, deck[0].size, picture, answer).meets_demand
+        == (has_grade and (not is_unique or answers.all(other => turns.has(other))))
+    }
+  }
+}
+
+test "a search that stopped early meets no demand" {
+  // C1 on A1 on B1 shows the picture, but so does A1 on B1, and one step finds neither.
+  deck = [small_card("RG  ", "KK  "), small_card("YYB.", "PPPP"), small_card("R   ", "O   ")]
+  answer: Stack = [2, 0, 1].map(card => Layer { card, pose: 0 })
+  demand = each(Demand { grade: :medium }, Demand { is_unique: true })
+  picture = Picture { name: "", paint: small_paint("RGB."), demand }
+  made = Challenge.new(deck, two_by_two, picture, answer, steps: 1)
+  expect made.grade() == :medium and made.uniqueness == :unsettled and not made.meets_demand
 }

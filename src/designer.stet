@@ -110,9 +110,7 @@ pub fn Puzzle.spare_cards(self) -> List<Int> {
 }
 
 // Counts the challenges that have as few answers as their pictures allow.
-fn Puzzle.unrivaled_count(self) -> Int {
-  @challenges.count(made => made.uniqueness is :unique | :symmetric)
-}
+fn Puzzle.unrivaled_count(self) -> Int { @challenges.count(made => made.uniqueness.is_unrivaled()) }
 
 fn attempt(gallery: Gallery, settings: Settings, turn: Size) -> Puzzle? {
   claim if result is some(puzzle) { puzzle.has_every_picture(gallery) }

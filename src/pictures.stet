@@ -1,8 +1,9 @@
 // Reads the target pictures. Each is a line with its name and a colon, and then its rows.
+import ./demand { Demand }
 import ./grid { Grid, Side }
 import ./paint { Color, Paint }
 
-pub data Picture { name: Text, paint: Paint }
+pub data Picture { name: Text, paint: Paint, demand: Demand = Demand {} }
 
 // The pictures that one deck has to show.
 pub data Gallery { size: Grid, pictures: List<Picture> } where pictures.size > 0
