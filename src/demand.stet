@@ -9,3 +9,19 @@ pub table Grade | stars: Int | cards: Int {
 
 // The default demands nothing.
 pub data Demand { grade: Grade? = none, is_unique: Bool = false }
+
+// Reads at most one grade and at most one `unique`, in either order.
+pub fn parse(text: Str) -> Demand? {
+  var wanted = Demand {}
+  for word in text.words() {
+    if word == "unique" and not wanted.is_unique {
+      wanted.is_unique = true
+    } else if wanted.grade is none {
+      wanted.grade = try Grade.from_name(word)
+    } else {
+      return none
+    }
+  }
+
+  wanted
+}

@@ -7,8 +7,7 @@ import ./card { Card }
 import ./challenge { Challenge }
 import ./draft { Depth, Goal, max_depth }
 import ./grid { Grid }
-import ./paint { Paint }
-import ./pictures { Gallery, Picture }
+import ./pictures { Gallery }
 import ./quality
 import ./rivals
 import ./stack { CardCount, Stack }
@@ -109,6 +108,9 @@ pub fn Puzzle.spare_cards(self) -> List<Int> {
   List.filled_by(@deck.size, index => index).filter(index => not used.has(index))
 }
 
+// Returns the challenges that aren't what was demanded.
+pub fn Puzzle.misses(self) -> List<Challenge> { @challenges.filter(made => not made.meets_demand) }
+
 // Counts the challenges that have as few answers as their pictures allow.
 fn Puzzle.unrivaled_count(self) -> Int { @challenges.count(made => made.uniqueness.is_unrivaled()) }
 
@@ -121,7 +123,7 @@ fn attempt(gallery: Gallery, settings: Settings, turn: Size) -> Puzzle? {
   deepest: Depth = min(max_depth, settings.cards) - turn / settings.attempts
   number = turn % settings.attempts
   var rng = random.stream(settings.seed, number * max_depth + deepest)
-  (originals, sources) = merge_turned_copies(gallery)
+  (originals, sources) = pictures.merge_turned_copies(gallery)
   depths = rising_depths(originals.pictures.size, deepest)
   sketch = anneal.anneal(originals, settings.cards, depths, settings.passes, edit rng)
   if sketch.faults() > 0 { return none }
@@ -154,29 +156,6 @@ fn answer_for(deck: [Card], size: Grid, goal: Goal) -> Stack {
   }
 
   challenge.easiest_answer(deck, size, goal.picture, goal.plan)
-}
-
-type Source { original: Size, quarters: Size }
-
-// If one picture is another one turned, as with arrows, each one's stack would be a rival for the
-// other. So they share a plan. Returns the pictures that need a plan, and each picture's source.
-fn merge_turned_copies(gallery: Gallery) -> (Gallery, List<Source>) {
-  var originals = List<Picture>(), known = Map<Paint, Source>(), sources = List<Source>()
-  for picture in gallery.pictures {
-    if not known.has(picture.paint) {
-      for quarters in reverse 0..4 {
-        if not gallery.size.allows(quarters) { continue }
-        turned = picture.paint.placed(gallery.size, quarters)
-        known[turned] = Source { original: originals.size, quarters }
-      }
-
-      originals.push(picture)
-    }
-
-    sources.push(known.get(picture.paint) else panic("a picture has no source"))
-  }
-
-  (Gallery { size: gallery.size, pictures: originals }, sources)
 }
 
 // Spreads the pictures evenly from two cards up to `deepest`, which the last always gets.

@@ -1,5 +1,5 @@
 import ./model { small_card, small_paint, two_by_two }
-import ./pictures
+import ./pictures { Picture }
 import ./plain/designer as plain
 import ./stack { Layer, Stack }
 

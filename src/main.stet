@@ -26,7 +26,7 @@ Options is cli.Cli {
 fn main() -> u8 {
   // The designer gets all the pictures that were read, and the cards and seed that were asked for.
   claim before designer.design_fewest(given, _, _) {
-    any pictures.parse(source) returned parsed {
+    any pictures.parse(source, _) returned parsed {
       identical(parsed, given) and any io.read_text(_) returned file { file == source }
     }
   }
@@ -63,7 +63,7 @@ fn main() -> u8 {
 
   options = cli.read<Options>("windowcards") catch e { return cli.report(e) }
   text = io.read_text(options.file.path()) catch e { return io.report(2, "windowcards: {e}") }
-  gallery = pictures.parse(text) catch e {
+  gallery = pictures.parse(text, options.cards.highest) catch e {
     return io.report(2, "windowcards: line {e.line_number}: {e.problem.message}")
   }
 
@@ -77,6 +77,11 @@ fn main() -> u8 {
   puzzle = designer.design_fewest(gallery, settings, options.cards.highest)
     else return io.report(1, "windowcards: no deck was found; try more --cards, or more --effort")
 
+  if not puzzle.misses().is_empty() {
+    io.print_error(shortfall(puzzle))
+    return 1
+  }
+
   save_pages(out, puzzle) catch e { return report_lost_output(e) }
   Console.print(summary(puzzle))
   if options.cards.is_range { Console.print("Cards: {puzzle.deck.size}") }
@@ -84,6 +89,9 @@ fn main() -> u8 {
 }
 
 fn save_pages(out: Path, puzzle: Puzzle) {
+  // A deck that misses a demand is never written.
+  proved require every made in puzzle.challenges { made.is_as_demanded(puzzle.deck, puzzle.size) }
+
   // This replaces a file whole or not at all, and writes to a pipe or a device in order.
   claim never uses files except [io.save_or_print]
   claim before io.save_or_print(path, _) { path is some(named) and identical(named, out) }
@@ -97,6 +105,16 @@ fn save_pages(out: Path, puzzle: Puzzle) {
 }
 
 fn report_lost_output(e: io.Error) -> u8 { io.report(3, "windowcards: can't save the pages: {e}") }
+
+fn shortfall(puzzle: Puzzle) -> Text {
+  var text = "windowcards: none of the decks that were found meets every demand; "
+    + "the closest has {puzzle.deck.size} cards, and fails these:"
+  for made in puzzle.misses() {
+    text.add("\n  {made.picture.name}: got {made.grade().name}, {made.uniqueness.label}")
+  }
+
+  text
+}
 
 fn summary(puzzle: Puzzle) -> Text {
   var rows: List<List<Text>> = [["", "picture", "grade", "answer", "mark"]]

@@ -118,3 +118,65 @@ test "whichever step of a save fails, the file is the old one or all of the new"
   left = io.read("pages")
   expect left == pages or (not is_saved and left == "kept".bytes)
 }
+
+const boat = ".KR.\n.KRR\nOOOO\nBOOB\n"
+const tree = ".GG.\nGGGG\n.KK.\n.KK.\n"
+
+// Runs the tool on these pictures, and checks that it only replaces the pages if it succeeds.
+fn run_on(text: Str, cards: Str) -> CommandResult {
+  scenarios.write_file("pictures", text)
+  run = run_command("pictures --cards {cards} --out old")
+  expect (read_file("old") == "kept") == (run.exit_code != 0)
+  run
+}
+
+test "demands that the usual deck meets change neither its list nor its pages" with scenarios {
+  wheel = "KRRB\nYGGO\nOGGY\nBRRK\n"
+  with_tool(() => {
+    run = run_on(
+      "Room 2: Boat: easy\n{boat}Tree: unique medium\n{tree}Wheel: hard unique\n{wheel}",
+      "4",
+    )
+    expect run.stdout == """
+         picture       grade   answer                mark
+      1  Room 2: Boat  easy    A8 on C7              unique
+      2  Tree          medium  B1 on D7 on C1        unique
+      3  Wheel         hard    B6 on A4 on C3 on D3  one answer, which also works turned
+
+      """
+
+    pages = read_file("old")
+    expect run_on("Room 2: Boat:\n{boat}Tree:\n{tree}Wheel:\n{wheel}", "4") == run
+    expect read_file("old") == pages
+  })
+}
+
+test "demands that can't be meant are refused with their line" with scenarios {
+  with_tool(() => {
+    expect run_on("Boat: tricky\n{boat}", "4") == refusal(
+      2,
+      "line 1: after the colon, write one of easy, medium, hard or expert, or unique, or a grade and unique",
+    )
+    expect run_on("Boat: easy\n{boat}\nTree: expert\n{tree}", "2-4") == refusal(
+      2,
+      "line 7: this grade needs more --cards: 3 for medium, 4 for hard and 5 for expert",
+    )
+    sinking = "Sinking boat: hard\nBO..\nOOKK\nOORR\nBOR.\n"
+    expect run_on("Boat: easy\n{boat}\nTree:\n{tree}\n{sinking}", "6") == refusal(
+      2,
+      "line 13: this picture shares its stack with an earlier one, which demands another grade",
+    )
+    run = run_on("Boat: easy\n{boat}\n# Tree: hard\n{tree}", "4")
+    expect run.exit_code == 2 and run.stderr.contains("line 7: a name can't begin with #")
+  })
+}
+
+test "a deck that misses a demand isn't written, and what it got is reported" with scenarios {
+  set_time_limit(120s)
+  with_tool(() => {
+    expect run_on("Dot: expert\nRG\nBY\n", "5") == refusal(
+      1,
+      "none of the decks that were found meets every demand; the closest has 5 cards, and fails these:\n  Dot: got hard, unique",
+    )
+  })
+}

@@ -114,3 +114,44 @@ test "whatever its name, a picture is read as it was written, or refused at that
 
   expect gallery == Gallery { size: Grid { width: 2, height: 2 }, pictures: expected }
 }
+
+fn demands_in(text: Str) -> List<Text> {
+  parse(text).pictures.map(picture => {
+    mark = if picture.demand.is_unique { " unique" } else { "" }
+    "{picture.name}={picture.demand.grade?.name else ""}{mark}"
+  })
+}
+
+expect demands_in("Room 2: Boat: easy\nRG\nBY\nhard:unique  expert \nKK\nKR\nTree: hard:\nGG\nGK")
+  == ["Room 2: Boat=easy", "hard=expert unique", "Tree: hard="]
+
+test "a demand holds for each turned copy, before it or after, but not for a mirror image" {
+  expect demands_in("a:\nRG\nBY\nb: hard\nBR\nYG\nc: unique\nRG\nBY\nd: easy\nGR\nYB")
+    == ["a=hard unique", "b=hard unique", "c=hard unique", "d=easy"]
+  expect demands_in("a: hard\nRGB\nKKK\nb: hard\nKKK\nBGR") == ["a=hard", "b=hard"]
+}
+
+test "each mistake in a demand is reported with its line" {
+  expect_refused(
+    "a:\nRR\nRR\nb: {each("tricky", "easy easy", "easy hard")}\nRG\nBY",
+    4,
+    :bad_demand,
+  )
+  expect_refused(": hard\nRR\nRR", 1, :no_name)
+  expect_refused("a: hard\nRR\nRR\na: hard\nGG\nGG", 4, :repeated_name)
+  expect_refused("a:\nRG\nBY\nb: easy\nBR\nYG\nc:\nRG\nBY\nd: hard\nYB\nGR", 10, :other_grade)
+}
+
+test "a grade that needs more cards is refused where it was written, and not at a copy" {
+  (grade, cards) = each(("medium", 3), ("hard", 4), ("expert", 5))
+  text = "a:\nRG\nBY\nb: {grade}\nRG\nBY"
+  expect parse(text, cards).pictures.size == 2
+  expect parse(text, cards - 1) fails ParseError { line_number: 4, problem: :too_few_cards }
+}
+
+test "a comment that ends with a demand is only refused if a row comes next" {
+  comment = each("# Fish: hard", "#2: Fish:unique", "# Fish: unique easy")
+  expect_refused("Boat:\n.K\nOO\n{comment}\n\nBO\nOB", 4, :hidden_name)
+  expect parse("{comment}\nBoat:\n# Note: this is hard\n.K\nOO\n{comment}")
+    == parse("Boat:\n.K\nOO")
+}
