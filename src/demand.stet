@@ -10,6 +10,10 @@ pub table Grade | stars: Int | cards: Int {
 // The default demands nothing.
 pub data Demand { grade: Grade? = none, is_unique: Bool = false }
 
+pub fn Demand.fits_on(self, cards: Int) -> Bool {
+  if @grade is some(grade) { grade.cards <= cards } else { true }
+}
+
 // Reads at most one grade and at most one `unique`, in either order.
 pub fn parse(text: Str) -> Demand? {
   var wanted = Demand {}

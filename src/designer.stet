@@ -55,18 +55,35 @@ spec fn Puzzle.has_every_picture(self, gallery: Gallery) -> Bool {
     }
 }
 
-// Tries each number of cards from `settings.cards` up, and returns the first puzzle that it gets.
+// Tries each number of cards from `settings.cards` up, and returns the first puzzle that meets
+// every demand. Failing that, it returns the closest, or none if no count gave a deck.
 pub fn design_fewest(gallery: Gallery, settings: Settings, most_cards: CardCount) -> Puzzle? {
+  var near_misses = List<Puzzle>()
   for cards in settings.cards..=most_cards {
-    if design(gallery, Settings { ..settings, cards }) is some(puzzle) { return puzzle }
+    if not gallery.pictures.all(picture => picture.demand.fits_on(cards)) { continue }
+    puzzle = design(gallery, Settings { ..settings, cards }) else continue
+    if puzzle.misses().is_empty() { return puzzle }
+    near_misses.push(puzzle)
   }
 
-  none
+  near_misses.max_by(puzzle => puzzle.rank())
 }
 
-// Tries deep stacks first, and returns the earliest attempt of those with the most unrivaled
-// challenges. Returns none if no attempt could show every picture.
+// The usual puzzle is the earliest attempt of those with the most unrivaled challenges. Returns
+// that if it meets every demand, and otherwise the one that comes closest. Returns none if no
+// attempt could show every picture.
 pub fn design(gallery: Gallery, settings: Settings) -> Puzzle? {
+  found = search(gallery, settings)
+  usual = try found.max_by(puzzle => puzzle.unrivaled_count())
+  if usual.misses().is_empty() { return usual }
+  found.max_by(puzzle => puzzle.rank())
+}
+
+// Demands come before unique answers.
+fn Puzzle.rank(self) -> (Int, Int) { (-@misses().size, @unrivaled_count()) }
+
+// Tries deep stacks first, and returns the puzzles in that order, as far as the first perfect one.
+fn search(gallery: Gallery, settings: Settings) -> List<Puzzle> {
   depth_count = min(max_depth, settings.cards) - 1
   contest = parallel.work_through(
     Contest { turns: depth_count * settings.attempts, perfect_score: gallery.pictures.size },
@@ -76,30 +93,33 @@ pub fn design(gallery: Gallery, settings: Settings) -> Puzzle? {
     finish: (running, entry) => running.judge(entry),
   )
 
-  contest.best.puzzle
+  contest.puzzles()
 }
 
 type Entry { turn: Size, puzzle: Puzzle? }
 
-fn Entry.score(self) -> Int { @puzzle?.unrivaled_count() else -1 }
-
 // Attempts start in turn, but finish in any order.
-type Contest {
-  turns: Size,
-  perfect_score: Size,
-  started: Size = 0,
-  best: Entry = Entry { turn: 0, puzzle: none },
-}
+type Contest { turns: Size, perfect_score: Size, started: Size = 0, entries: List<Entry> = [] }
 
-// Only an earlier attempt can beat a perfect one, and those have all been started.
 fn Contest.next_turn(edit self) -> Size? {
-  if @started == @turns or @best.score() == @perfect_score { return none }
+  if @started >= @turns { return none }
   @started += 1
   @started - 1
 }
 
+// Only an earlier attempt can beat a perfect one, and those have all been started.
 fn Contest.judge(edit self, take entry: Entry) {
-  if (entry.score(), -entry.turn) > (@best.score(), -@best.turn) { @best = entry }
+  if entry.puzzle is some(puzzle) and puzzle.unrivaled_count() == @perfect_score {
+    @turns = min(@turns, entry.turn + 1)
+  }
+
+  @entries.push(entry)
+}
+
+// Attempts after a perfect one are left out, since how many had started depends on the cores.
+fn Contest.puzzles(take self) -> List<Puzzle> {
+  @entries.sort_by(entry => entry.turn)
+  @entries[..@turns].filter_map(entry => entry.puzzle)
 }
 
 // Returns the cards that no printed answer uses, which can only mislead.

@@ -101,7 +101,9 @@ test "the demo gives the plain version's puzzle" {
   expect design(gallery, quick(7)) is some(puzzle) and plain.design(gallery, quick(7)) == puzzle
 }
 
-test "the earliest of the best attempts wins, in whatever order they finish" (seed: Int) {
+test "attempts count in turn up to the first perfect one, in whatever order they finish" (
+  seed: Int,
+) {
   gallery = model.noise(Grid { width: 4, height: 4 }, 1, 0)
   puzzle = attempt(gallery, Settings { cards: 2, passes: 4 }, 0) else panic("no deck")
   worse = Puzzle { ..puzzle, challenges: [] }
@@ -112,7 +114,7 @@ test "the earliest of the best attempts wins, in whatever order they finish" (se
   var contest = Contest { turns: 7, perfect_score: 1 }
   for turn in 0..6 { expect contest.next_turn() == turn }
   for turn in order { contest.judge(Entry { turn, puzzle: outcomes[turn] }) }
-  expect contest.best.turn == 2 and contest.next_turn() is none
+  expect contest.next_turn() is none and contest.puzzles() == [worse, puzzle]
 }
 
 // So few cells leave room for shorter answers than the planned ones, and often for several.
@@ -137,4 +139,21 @@ test "challenges go from the fewest cards to the most, and otherwise keep their 
   puzzle = Puzzle.new(two_by_two, copy deck[..], challenges)
   expect puzzle.challenges.map(made => made.picture.name) == ["YYB.", "RGB.", "KKB."]
   expect puzzle.spare_cards() == [2]
+}
+
+test "a range passes over the counts that are too small for a grade" {
+  gallery = pictures.parse("Boat: hard\n.KR.\n.KRR\nOOOO\nBOOB")
+  expect design(gallery, quick(4)) is some(puzzle)
+    and puzzle.misses().is_empty()
+    and design_fewest(gallery, quick(2), 9) == puzzle
+}
+
+test "a range goes on past a deck that misses a demand, and keeps the closest of any count" {
+  // Four cells can't show five cards, so the dot is always missed.
+  gallery =
+    pictures.parse("a: unique\nK.\n..\nb: unique\nKK\n..\nc: unique\nKK\nK.\nDot: expert\nRG\nBY")
+  alone = [5, 6, 7, 8].filter_map(cards => design(gallery, quick(cards)))
+  closest = design_fewest(gallery, quick(2), 8) else panic("no deck")
+  expect alone.has(closest) and alone.all(other => other.misses().size >= closest.misses().size)
+  expect closest.misses().any(made => made.picture.name == "Dot")
 }

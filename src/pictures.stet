@@ -38,10 +38,7 @@ pub fn parse(text: Str, most_cards: CardCount = max_cards) -> Gallery {
   for drawing in drawings {
     if drawing.measure() != size { fail drawing.name.error(:different_size) }
     if names.has(drawing.name.text) { fail drawing.name.error(:repeated_name) }
-    if drawing.demand.grade is some(grade) and grade.cards > most_cards {
-      fail drawing.name.error(:too_few_cards)
-    }
-
+    if not drawing.demand.fits_on(most_cards) { fail drawing.name.error(:too_few_cards) }
     names.add(drawing.name.text)
     pictures.push(Picture { name: drawing.name.text, paint: drawing.paint() })
   }
