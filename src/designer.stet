@@ -5,6 +5,7 @@ import random
 import ./anneal
 import ./card { Card }
 import ./challenge { Challenge }
+import ./demand { Demand }
 import ./draft { Depth, Goal, max_depth }
 import ./grid { Grid }
 import ./pictures { Gallery }
@@ -60,7 +61,7 @@ spec fn Puzzle.has_every_picture(self, gallery: Gallery) -> Bool {
 pub fn design_fewest(gallery: Gallery, settings: Settings, most_cards: CardCount) -> Puzzle? {
   var near_misses = List<Puzzle>()
   for cards in settings.cards..=most_cards {
-    if not gallery.pictures.all(picture => picture.demand.fits_on(cards)) { continue }
+    if not gallery.fits_on(cards) { continue }
     puzzle = design(gallery, Settings { ..settings, cards }) else continue
     if puzzle.misses().is_empty() { return puzzle }
     near_misses.push(puzzle)
@@ -69,27 +70,35 @@ pub fn design_fewest(gallery: Gallery, settings: Settings, most_cards: CardCount
   near_misses.max_by(puzzle => puzzle.rank())
 }
 
-// The usual puzzle is the earliest attempt of those with the most unrivaled challenges. Returns
-// that if it meets every demand, and otherwise the one that comes closest. Returns none if no
-// attempt could show every picture.
+// The usual puzzle is the earliest of those with the most unrivaled challenges, in a search that
+// ignores demands. Returns that if it meets them all. Otherwise it searches again with them in
+// mind, and returns the best that either search found.
+//
+// Returns none if there's no usual puzzle, whatever is demanded. Otherwise a range could stop at a
+// lower count once staff have written down the grades of the deck that they have.
 pub fn design(gallery: Gallery, settings: Settings) -> Puzzle? {
-  found = search(gallery, settings)
+  require gallery.fits_on(settings.cards)
+
+  found = search(gallery, settings, :usual)
   usual = try found.max_by(puzzle => puzzle.unrivaled_count())
   if usual.misses().is_empty() { return usual }
-  found.max_by(puzzle => puzzle.rank())
+  (found + search(gallery, settings, :demands)).max_by(puzzle => puzzle.rank())
 }
+
+// Whether a search heeds the demands. Its puzzles are judged against them either way.
+type Aim = usual | demands
 
 // Demands come before unique answers.
 fn Puzzle.rank(self) -> (Int, Int) { (-@misses().size, @unrivaled_count()) }
 
 // Tries deep stacks first, and returns the puzzles in that order, as far as the first perfect one.
-fn search(gallery: Gallery, settings: Settings) -> List<Puzzle> {
+fn search(gallery: Gallery, settings: Settings, aim: Aim) -> List<Puzzle> {
   depth_count = min(max_depth, settings.cards) - 1
   contest = parallel.work_through(
-    Contest { turns: depth_count * settings.attempts, perfect_score: gallery.pictures.size },
+    Contest { aim, turns: depth_count * settings.attempts, perfect_score: gallery.pictures.size },
     at_once: cores.count(),  // An attempt that has been handed out can't be called off.
     next: running => running.next_turn(),
-    run: turn => Entry { turn, puzzle: attempt(gallery, settings, turn) },
+    run: turn => Entry { turn, puzzle: attempt(gallery, settings, aim, turn) },
     finish: (running, entry) => running.judge(entry),
   )
 
@@ -99,7 +108,13 @@ fn search(gallery: Gallery, settings: Settings) -> List<Puzzle> {
 type Entry { turn: Size, puzzle: Puzzle? }
 
 // Attempts start in turn, but finish in any order.
-type Contest { turns: Size, perfect_score: Size, started: Size = 0, entries: List<Entry> = [] }
+type Contest {
+  aim: Aim,
+  turns: Size,
+  perfect_score: Size,
+  started: Size = 0,
+  entries: List<Entry> = [],
+}
 
 fn Contest.next_turn(edit self) -> Size? {
   if @started >= @turns { return none }
@@ -109,7 +124,9 @@ fn Contest.next_turn(edit self) -> Size? {
 
 // Only an earlier attempt can beat a perfect one, and those have all been started.
 fn Contest.judge(edit self, take entry: Entry) {
-  if entry.puzzle is some(puzzle) and puzzle.unrivaled_count() == @perfect_score {
+  if entry.puzzle is some(puzzle)
+      and puzzle.unrivaled_count() == @perfect_score
+      and (@aim is :usual or puzzle.misses().is_empty()) {
     @turns = min(@turns, entry.turn + 1)
   }
 
@@ -134,18 +151,21 @@ pub fn Puzzle.misses(self) -> List<Challenge> { @challenges.filter(made => not m
 // Counts the challenges that have as few answers as their pictures allow.
 fn Puzzle.unrivaled_count(self) -> Int { @challenges.count(made => made.uniqueness.is_unrivaled()) }
 
-fn attempt(gallery: Gallery, settings: Settings, turn: Size) -> Puzzle? {
+fn attempt(gallery: Gallery, settings: Settings, aim: Aim, turn: Size) -> Puzzle? {
   claim if result is some(puzzle) { puzzle.has_every_picture(gallery) }
   claim if result is some(puzzle) {
     puzzle.deck.size == settings.cards and every piece in puzzle.deck { quality.is_balanced(piece) }
   }
 
   deepest: Depth = min(max_depth, settings.cards) - turn / settings.attempts
-  number = turn % settings.attempts
+  number = turn % settings.attempts + if aim is :usual { 0 } else { settings.attempts }
   var rng = random.stream(settings.seed, number * max_depth + deepest)
   (originals, sources) = pictures.merge_turned_copies(gallery)
-  depths = rising_depths(originals.pictures.size, deepest)
+  demands =
+    originals.pictures.map(picture => if aim is :usual { Demand {} } else { picture.demand })
+  depths = planned_depths(demands, deepest)
   sketch = anneal.anneal(originals, settings.cards, depths, settings.passes, edit rng)
+
   if sketch.faults() > 0 { return none }
 
   deck = rivals.finish(sketch, settings.changes, edit rng)
@@ -176,6 +196,12 @@ fn answer_for(deck: [Card], size: Grid, goal: Goal) -> Stack {
   }
 
   challenge.easiest_answer(deck, size, goal.picture, goal.plan)
+}
+
+// The pictures that demand no grade get shallower as `deepest` does, which makes room for the rest.
+fn planned_depths(demands: [Demand], deepest: Depth) -> List<Depth> {
+  rising = rising_depths(demands.size, deepest)
+  List.filled_by(demands.size, i => demands[i].grade?.cards else rising[i])
 }
 
 // Spreads the pictures evenly from two cards up to `deepest`, which the last always gets.

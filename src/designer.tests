@@ -1,6 +1,8 @@
+import ./demand { Grade }
 import ./model { small_card, small_paint, two_by_two }
 import ./pictures { Picture }
 import ./plain/designer as plain
+import ./sheets
 import ./stack { Layer, Stack }
 
 fn quick(cards: CardCount, seed: Int = 1) -> Settings {
@@ -105,13 +107,13 @@ test "attempts count in turn up to the first perfect one, in whatever order they
   seed: Int,
 ) {
   gallery = model.noise(Grid { width: 4, height: 4 }, 1, 0)
-  puzzle = attempt(gallery, Settings { cards: 2, passes: 4 }, 0) else panic("no deck")
+  puzzle = attempt(gallery, Settings { cards: 2, passes: 4 }, :usual, 0) else panic("no deck")
   worse = Puzzle { ..puzzle, challenges: [] }
   var outcomes: List<Puzzle?> = [none, worse, puzzle, none, puzzle, worse]
   var order = [0, 1, 2, 3, 4, 5], rng = random.new(seed)
   rng.shuffle(edit order)
 
-  var contest = Contest { turns: 7, perfect_score: 1 }
+  var contest = Contest { aim: :usual, turns: 7, perfect_score: 1 }
   for turn in 0..6 { expect contest.next_turn() == turn }
   for turn in order { contest.judge(Entry { turn, puzzle: outcomes[turn] }) }
   expect contest.next_turn() is none and contest.puzzles() == [worse, puzzle]
@@ -156,4 +158,65 @@ test "a range goes on past a deck that misses a demand, and keeps the closest of
   closest = design_fewest(gallery, quick(2), 8) else panic("no deck")
   expect alone.has(closest) and alone.all(other => other.misses().size >= closest.misses().size)
   expect closest.misses().any(made => made.picture.name == "Dot")
+}
+
+// Goes through the reader, so that turned copies share their demands. Returns none if they clash.
+fn with_demands(gallery: Gallery, demands: [Demand]) -> Gallery? {
+  var text = ""
+  for i, picture in gallery.pictures {
+    mark = if demands[i].is_unique { "unique" } else { "" }
+    text.add("{picture.name}: {demands[i].grade?.name else ""} {mark}\n")
+    for row in model.rows_of(gallery.size, picture.paint) {
+      for color in row {
+        text.push(color?.letter else panic("a picture has no windows"))
+      }
+
+      text.add("\n")
+    }
+  }
+
+  pictures.parse(text) catch pictures.ParseError { problem: :other_grade, .. } { return none }
+}
+
+type Demands = List<Demand> where 1 <= it.size <= 4
+
+test "any request with demands gives the plain version's puzzle" (
+  size: Grid,
+  demands: Demands,
+  spare_cards: Several,
+  seed: Int,
+) {
+  gallery = with_demands(model.icons(size, demands.size, seed), demands) else return
+  cards = (demands.map(wanted => wanted.grade?.cards else 2).max() else 2) + spare_cards - 1
+  settings = Settings { cards, seed, attempts: 2, passes: 4, changes: 60 }
+  expect design(gallery, settings) == plain.design(gallery, settings)
+}
+
+test "writing down what a range gave changes neither its count nor its pages" (
+  size: Grid,
+  count: Several,
+  seed: Int,
+) {
+  gallery = model.icons(size, count, seed)
+  settings = Settings { cards: 2, seed, attempts: 2, passes: 4, changes: 60 }
+  had = design_fewest(gallery, settings, 8) else return
+  demands = gallery.pictures.map(picture => {
+    made = had.challenges.first_where(one => one.picture == picture) else panic("it's lost")
+    Demand { grade: made.grade(), is_unique: made.uniqueness is :unique | :symmetric }
+  })
+
+  again = design_fewest(with_demands(gallery, demands) else panic("they clash"), settings, 8)
+  expect again is some(puzzle)
+    and puzzle.misses().is_empty()
+    and sheets.document(puzzle) == sheets.document(had)
+}
+
+test "demands can turn the usual order of grades around, and each picture keeps its own" {
+  demands = Grade.all.reversed().map(grade => Demand { grade, is_unique: true })
+  gallery =
+    with_demands(model.noise(Grid { width: 6, height: 6 }, 4, 0), demands) else panic("they clash")
+  puzzle = design(gallery, quick(5)) else panic("no deck")
+  expect puzzle.challenges.map(made => made.picture) == gallery.pictures.reversed()
+  expect puzzle.challenges.map(made => made.answer.size) == [2, 3, 4, 5]
+  expect puzzle.misses().is_empty()
 }

@@ -10,6 +10,11 @@ pub data Picture { name: Text, paint: Paint, demand: Demand = Demand {} }
 // The pictures that one deck has to show.
 pub data Gallery { size: Grid, pictures: List<Picture> } where pictures.size > 0
 
+// Says whether there are enough cards for every grade that's demanded.
+pub fn Gallery.fits_on(self, cards: CardCount) -> Bool {
+  @pictures.all(picture => picture.demand.fits_on(cards))
+}
+
 pub table Problem | message: LogLine {
   no_pictures     | "there are no pictures"
   no_name         | "a picture begins with its name and a colon, as in `Boat:`"

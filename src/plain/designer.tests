@@ -12,25 +12,53 @@ import ../pictures { Gallery, Picture }
 import ./rivals
 import ../stack
 
-// Tries deep stacks first, and shallower ones only while some challenge has rivals. Returns none
-// if no attempt could show every picture.
+// The deck without demands is kept if it meets them. Otherwise it's the first of all those found
+// that satisfies the most pictures, and then has the most unrivaled challenges.
 pub fn design(gallery: Gallery, settings: Settings) -> Puzzle? {
-  var best: Puzzle? = none, most_unrivaled = -1
-  for deepest in reverse 2..min(max_depth, settings.cards) + 1 {
-    made =
-      parallel.filled_by(settings.attempts, number => attempt(gallery, settings, deepest, number))
-    for outcome in take made {
-      puzzle = outcome else continue
-      if unrivaled_count(puzzle) > most_unrivaled {
-        most_unrivaled = unrivaled_count(puzzle)
-        best = puzzle
-      }
-    }
+  found = search(gallery, settings, false)
+  var best = try found.first()
+  for puzzle in found {
+    if unrivaled_count(puzzle) > unrivaled_count(best) { best = puzzle }
+  }
 
-    if most_unrivaled == gallery.pictures.size { break }
+  if satisfied_count(best) == gallery.pictures.size { return best }
+  best = found[0]
+  for puzzle in found + search(gallery, settings, true) {
+    gained = satisfied_count(puzzle) - satisfied_count(best)
+    if gained > 0 or (gained == 0 and unrivaled_count(puzzle) > unrivaled_count(best)) {
+      best = puzzle
+    }
   }
 
   best
+}
+
+// Tries deep stacks first, and goes on only while there's something left to wish for.
+fn search(gallery: Gallery, settings: Settings, heeds_demands: Bool) -> List<Puzzle> {
+  var found = List<Puzzle>()
+  for deepest in reverse 2..min(max_depth, settings.cards) + 1 {
+    made = parallel.filled_by(
+      settings.attempts,
+      number => attempt(gallery, settings, heeds_demands, deepest, number),
+    )
+    for outcome in take made {
+      puzzle = outcome else continue
+      found.push(puzzle)
+      if heeds_demands and satisfied_count(puzzle) < gallery.pictures.size { continue }
+      if unrivaled_count(puzzle) == gallery.pictures.size { return found }
+    }
+  }
+
+  found
+}
+
+// These decks are so small that each answer is the shortest.
+fn satisfied_count(puzzle: Puzzle) -> Int {
+  puzzle.challenges.count(made => {
+    wanted = made.picture.demand
+    (wanted.grade is none or wanted.grade == made.grade())
+      and (not wanted.is_unique or made.uniqueness is :unique | :symmetric)
+  })
 }
 
 // Counts the challenges that have as few answers as their pictures allow.
@@ -38,10 +66,21 @@ fn unrivaled_count(puzzle: Puzzle) -> Int {
   puzzle.challenges.count(made => made.uniqueness is :unique | :symmetric)
 }
 
-fn attempt(gallery: Gallery, settings: Settings, deepest: Depth, number: Size) -> Puzzle? {
-  var rng = random.stream(settings.seed, number * max_depth + deepest)
+fn attempt(
+  gallery: Gallery,
+  settings: Settings,
+  heeds_demands: Bool,
+  deepest: Depth,
+  number: Size,
+) -> Puzzle? {
+  skipped = if heeds_demands { settings.attempts } else { 0 }
+  var rng = random.stream(settings.seed, (skipped + number) * max_depth + deepest)
   (originals, sources) = merge_turned_copies(gallery)
-  depths = rising_depths(originals.pictures.size, deepest)
+  var depths = rising_depths(originals.pictures.size, deepest)
+  for i, picture in originals.pictures {
+    if heeds_demands and picture.demand.grade is some(grade) { depths[i] = grade.stars + 1 }
+  }
+
   sketch = anneal.anneal(originals, settings.cards, depths, settings.passes, edit rng)
   if sketch.faults() > 0 { return none }
 
