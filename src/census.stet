@@ -91,8 +91,16 @@ fn Rival.is_turn_of(self, plan: [Layer]) -> Bool {
 // What one picture's search saw: the open cells at each step, and the rivals.
 type Trail { opens: List<Cells> = [], rivals: List<Rival> = [] }
 
+// How many times each of a picture's rivals is counted.
+pub type Weight = Int where it >= 1
+
 // `spare` has the trail from before the latest recount, if that searched this picture again.
-type Entry { trail: Trail = Trail {}, spare: Trail = Trail {}, is_stale: Bool = true }
+type Entry {
+  weight: Weight,
+  trail: Trail = Trail {},
+  spare: Trail = Trail {},
+  is_stale: Bool = true,
+}
 
 type Replaced { index: CardIndex, print: Print, views: Views }
 
@@ -108,21 +116,24 @@ pub type Census {
 }
 
 // Every card starts with no solid cells.
-pub fn Census.new(sketch: Draft) -> Census {
+pub fn Census.new(sketch: Draft, weights: [Weight]) -> Census {
+  require weights.size == sketch.goals.size
+
   Census {
     prints: List.filled(sketch.cards, Print {}),
     views: List.filled(sketch.cards, Views {}),
-    entries: List.filled(sketch.goals.size, Entry {}),
+    entries: weights.map(weight => Entry { weight }),
     search: Search {},
   }
 }
 
-// Rivals are in the order of their pictures, and then of the search.
+// Rivals are in the order of their pictures, and then of the search. Each has as many numbers as
+// its weight.
 pub fn Census.rival(self, number: Size) -> Rival {
   var skipped = 0
   for entry in @entries {
-    if entry.trail.rivals.get(number - skipped) is some(found) { return found }
-    skipped += entry.trail.rivals.size
+    if entry.trail.rivals.get((number - skipped) / entry.weight) is some(found) { return found }
+    skipped += entry.weight * entry.trail.rivals.size
   }
 
   panic("there aren't that many rivals")
@@ -176,7 +187,7 @@ pub simd fn Census.recount(edit self, sketch: Draft) {
     @searched.push(i)
     swap(edit entry.trail, edit entry.spare)
     @search.list_rivals(sketch, goal, edit entry.trail)
-    @count += entry.trail.rivals.size - entry.spare.rivals.size
+    @count += entry.weight * (entry.trail.rivals.size - entry.spare.rivals.size)
   }
 }
 
@@ -195,7 +206,7 @@ pub simd fn Census.undo(edit self) {
   while @searched.pop() is some(i) {
     edit entry = @entries[i]
     swap(edit entry.trail, edit entry.spare)
-    @count += entry.trail.rivals.size - entry.spare.rivals.size
+    @count += entry.weight * (entry.trail.rivals.size - entry.spare.rivals.size)
   }
 }
 

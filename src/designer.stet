@@ -4,6 +4,7 @@ import parallel
 import random
 import ./anneal
 import ./card { Card }
+import ./census { Weight }
 import ./challenge { Challenge }
 import ./demand { Demand }
 import ./draft { Depth, Goal, max_depth }
@@ -168,7 +169,8 @@ fn attempt(gallery: Gallery, settings: Settings, aim: Aim, turn: Size) -> Puzzle
 
   if sketch.faults() > 0 { return none }
 
-  deck = rivals.finish(sketch, settings.changes, edit rng)
+  weights = demands.map(wanted => rival_weight(wanted))
+  deck = rivals.finish(sketch, weights, settings.changes, edit rng)
   if deck.size != settings.cards or not deck.all(piece => quality.is_balanced(piece)) {
     panic("a deck has the wrong number of cards or windows")
   }
@@ -196,6 +198,11 @@ fn answer_for(deck: [Card], size: Grid, goal: Goal) -> Stack {
   }
 
   challenge.easiest_answer(deck, size, goal.picture, goal.plan)
+}
+
+// A picture that has to be unique may get rid of its rivals at the cost of a few for the others.
+fn rival_weight(wanted: Demand) -> Weight {
+  if wanted.is_unique { 8 } else { 1 }
 }
 
 // The pictures that demand no grade get shallower as `deepest` does, which makes room for the rest.

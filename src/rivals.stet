@@ -3,7 +3,7 @@
 // one rival is changed, and the new count decides whether the change is kept.
 import random { Rng }
 import ./card { Card }
-import ./census { Census, Print }
+import ./census { Census, Print, Weight }
 import ./cutter { Cutter }
 import ./draft { Draft, Prices }
 import ./grid { Cell }
@@ -13,12 +13,18 @@ import ./stack { CardIndex, Layer }
 // A change that adds a rival is sometimes kept, since it may take two changes to remove one.
 const setback_chance = 0.1
 
-// Returns a deck on which each of the draft's plans shows its picture. Some rivals may be left.
-pub fn finish(take sketch: Draft, max_changes: Size, edit rng: Rng) -> List<Card> {
+// Returns a deck on which each of the draft's plans shows its picture. Some rivals may be left,
+// and `weights` says how much each picture's matter.
+pub fn finish(
+  take sketch: Draft,
+  weights: [Weight],
+  max_changes: Size,
+  edit rng: Rng,
+) -> List<Card> {
   require sketch.faults() == 0
 
   size = sketch.size
-  var bench = Bench.new(sketch, edit rng)
+  var bench = Bench.new(sketch, weights, edit rng)
   var best = bench.census.prints, fewest = bench.census.count
   for _ in 0..max_changes {
     before = bench.census.count
@@ -52,12 +58,18 @@ type Bench {
 }
 
 // Decoys start as parts of real pictures, so that a visitor can't tell which cells matter.
-fn Bench.new(take sketch: Draft, edit rng: Rng) -> Bench {
+fn Bench.new(take sketch: Draft, weights: [Weight], edit rng: Rng) -> Bench {
   decoys = List.filled_by(sketch.cards, _ => [
     any_picture(sketch, edit rng),
     any_picture(sketch, edit rng),
   ])
-  var bench = Bench { census: Census.new(sketch), cutter: Cutter.new(sketch.size), sketch, decoys }
+  var bench = Bench {
+    census: Census.new(sketch, weights),
+    cutter: Cutter.new(sketch.size),
+    sketch,
+    decoys,
+  }
+
   bench.reprint_all()
   bench.census.recount(bench.sketch)
   bench.census.keep()

@@ -14,8 +14,8 @@ test "it cuts down the rivals of small pictures that look alike, and keeps their
   sketch = anneal.anneal(gallery, 3, [2, 3], 40, edit rng)
 
   var same_rng = copy rng
-  untouched = finish(sketch, 0, edit same_rng)
-  deck = finish(sketch, 2000, edit rng)
+  untouched = finish(sketch, [1, 1], 0, edit same_rng)
+  deck = finish(sketch, [1, 1], 2000, edit rng)
   expect sketch.goals.all(goal => model.answers(deck, goal.picture).has(goal.plan))
   expect sketch.goals.sum(goal => model.answers(deck, goal.picture).size)
     < sketch.goals.sum(goal => model.answers(untouched, goal.picture).size)
@@ -45,7 +45,7 @@ test "the census follows every change, and every undoing" (seed: Int, has_spare_
   gallery = model.noise(grid.Grid { width: 3, height: 3 }, 2, 0)
   cards = if has_spare_cards { 26 } else { 3 }
   var rng = random.new(1)
-  var bench = Bench.new(anneal.anneal(gallery, cards, [2, 3], 20, edit rng), edit rng)
+  var bench = Bench.new(anneal.anneal(gallery, cards, [2, 3], 20, edit rng), [1, 1], edit rng)
   rng = random.new(seed)
   for _ in 0..20 {
     layer = Layer { card: rng.below(cards), pose: rng.below(8) }
@@ -63,7 +63,7 @@ test "a plan has rivals just when there's another answer that isn't a turn of it
   var rng = random.new(seed)
   sketch = anneal.anneal(gallery, 3, [2], 5, edit rng)
   if sketch.faults() > 0 { return }
-  bench = Bench.new(sketch, edit rng)
+  bench = Bench.new(sketch, [1], edit rng)
   turns = [0, 2].map(quarters => stack.turned(sketch.goals[0].plan, quarters))
   others = model.answers(bench.deck(), gallery.pictures[0].paint).filter(one => not turns.has(one))
   expect bench.listed_rivals().all(rival => others.has(rival))
@@ -75,8 +75,33 @@ test "it gives the plain version's deck, even where searches run out of steps" {
   (width, height, cards) = each((8, 8, 9), (6, 6, 26), (3, 3, 26), (2, 2, 17), (7, 2, 8))
   gallery = model.icons(grid.Grid { width, height }, 4, 1)
   depths: List<draft.Depth> = [2, 2, 3, min(width * height / 2, 5)]
+  heavy = each(1, 8)
   var rng = random.new(1), plain_rng = random.new(1)
-  deck = finish(anneal.anneal(gallery, cards, depths, 20, edit rng), 200, edit rng)
+  deck =
+    finish(anneal.anneal(gallery, cards, depths, 20, edit rng), [1, heavy, 1, 1], 200, edit rng)
   expected = plain_anneal.anneal(gallery, cards, depths, 20, edit plain_rng)
-  expect deck == plain.finish(expected, 200, edit plain_rng) and rng.next() == plain_rng.next()
+  expect deck == plain.finish(expected, [1, heavy, 1, 1], 200, edit plain_rng)
+    and rng.next() == plain_rng.next()
+}
+
+test "a picture whose rivals weigh more is left with fewer" {
+  set_time_limit(120s)
+  gallery = model.icons(grid.Grid { width: 3, height: 3 }, 6, 1)
+  var left_if_light = 0, left_if_heavy = 0
+  for seed in 1..=8 {
+    var rng = random.new(seed)
+    sketch = anneal.anneal(gallery, 8, [3; 6], 30, edit rng)
+    if sketch.faults() > 0 { continue }
+    left_if_light += first_pictures_rivals(sketch, 1, edit rng)
+    left_if_heavy += first_pictures_rivals(sketch, 8, edit rng)
+  }
+
+  expect left_if_heavy < left_if_light
+}
+
+fn first_pictures_rivals(sketch: Draft, weight: Weight, edit rng: Rng) -> Int {
+  goal = sketch.goals[0]
+  deck = finish(sketch, [weight, 1, 1, 1, 1, 1], 1000, edit rng)
+  fits = deck.map(piece => plain_solver.Fit.new(piece, goal.picture))
+  plain_solver.departures(sketch.size, fits, goal.plan, 100).size
 }

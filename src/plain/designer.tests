@@ -84,7 +84,9 @@ fn attempt(
   sketch = anneal.anneal(originals, settings.cards, depths, settings.passes, edit rng)
   if sketch.faults() > 0 { return none }
 
-  deck = rivals.finish(sketch, settings.changes, edit rng)
+  weights =
+    originals.pictures.map(one => if heeds_demands and one.demand.is_unique { 8 } else { 1 })
+  deck = rivals.finish(sketch, weights, settings.changes, edit rng)
   var challenges = List<Challenge>()
   for i, picture in gallery.pictures {
     goal = sketch.goals[sources[i].original]

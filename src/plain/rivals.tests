@@ -19,10 +19,10 @@ const quick_steps = 100
 const setback_chance = 0.1
 
 // Returns a deck on which each of the draft's plans shows its picture. Some rivals may be left.
-pub fn finish(take sketch: Draft, max_changes: Size, edit rng: Rng) -> List<Card> {
+pub fn finish(take sketch: Draft, weights: [Int], max_changes: Size, edit rng: Rng) -> List<Card> {
   require sketch.faults() == 0
 
-  var bench = Bench.new(sketch, edit rng), rivals = bench.rivals()
+  var bench = Bench.new(sketch, edit rng), rivals = bench.rivals(weights)
   var best = bench.deck, fewest = rivals.size
   for _ in 0..max_changes {
     rival = rng.choice(rivals) else break
@@ -31,7 +31,7 @@ pub fn finish(take sketch: Draft, max_changes: Size, edit rng: Rng) -> List<Card
     cell = grid.cell_at(rng.below(size.height), rng.below(size.width))
     change: Change = if rng.chance(0.75) { :toggle } else { :repaint(Color.all[rng.below(8)]) }
     undo = bench.apply(layer, cell, change) else continue
-    remaining = bench.rivals()
+    remaining = bench.rivals(weights)
     added = remaining.size - rivals.size
     if added > 0 and not rng.chance(setback_chance.powi(added)) {
       _ = bench.apply(layer, cell, undo) else panic("a change couldn't be undone")
@@ -116,11 +116,12 @@ fn Bench.refresh(edit self) {
   }
 }
 
-fn Bench.rivals(self) -> List<Stack> {
+// Each is listed as many times as its picture's weight.
+fn Bench.rivals(self, weights: [Int]) -> List<Stack> {
   var found = List<Stack>()
   for i, goal in @sketch.goals {
     for layers in solver.departures(@sketch.size, @fits[i], goal.plan, quick_steps) {
-      if not is_turn_of(layers, goal.plan) { found.push(layers) }
+      if not is_turn_of(layers, goal.plan) { found.grow_by(weights[i], layers) }
     }
   }
 
