@@ -135,11 +135,11 @@ def check_summary(summary, listed, cards):
     assert [" ".join(line.split()) for line in summary.splitlines()[1:]] == expected
 
 
-def check(pictures, cards):
+def check(pictures, cards, demands={}):
     """Returns the marks that were printed."""
     with open("pictures.txt", "w") as file:
         for name, rows in pictures.items():
-            print(f"{name}:", *map("".join, rows), sep="\n", file=file)
+            print(f"{name}: {demands.get(name, '')}", *map("".join, rows), sep="\n", file=file)
     command = [os.environ["PROGRAM"], "pictures.txt", "--cards", str(cards), "--out", "pages.html"]
     summary = subprocess.check_output(command, text=True)
     with open("pages.html", encoding="utf-8") as file:
@@ -172,6 +172,11 @@ def check(pictures, cards):
 
         mark = re.search(r'<p class="mark">(.*?)</p>', challenge)[1]
         assert mark == true_mark(views, rows), f"{title[1]} is wrongly marked {mark}"
+        for word in demands.get(html.unescape(title[1]), "").split():
+            if word == "unique":
+                assert mark != "several answers", f"{title[1]} had to be unique"
+            else:
+                assert GRADES[len(labels)].endswith(f" {word}"), f"{title[1]} had to be {word}"
         listed.append((html.unescape(title[1]), labels, mark))
 
     assert not unprinted
@@ -185,16 +190,17 @@ def noise(count, width, height, colors=".ROYGBPK"):
             for number in range(count)}
 
 
-random.seed(1)
-assert check(noise(26, 8, 8), cards=26) == {"unique"}  # the largest grid and deck
-assert check(noise(6, 5, 5), cards=6) == {"unique"}
-assert check(noise(4, 8, 3), cards=4) == {"unique"}
-assert check(noise(4, 4, 7), cards=4) == {"unique"}
-assert check(noise(1, 4, 4, "R"), cards=3) == {"one answer, which also works turned"}
-assert "several answers" in check(noise(10, 2, 2, "K."), cards=6)
-assert check(noise(2, 5, 5), cards=12) == {"unique"}  # at least five spare cards
+if __name__ == "__main__":
+    random.seed(1)
+    assert check(noise(26, 8, 8), cards=26) == {"unique"}  # the largest grid and deck
+    assert check(noise(6, 5, 5), cards=6) == {"unique"}
+    assert check(noise(4, 8, 3), cards=4) == {"unique"}
+    assert check(noise(4, 4, 7), cards=4) == {"unique"}
+    assert check(noise(1, 4, 4, "R"), cards=3) == {"one answer, which also works turned"}
+    assert "several answers" in check(noise(10, 2, 2, "K."), cards=6)
+    assert check(noise(2, 5, 5), cards=12) == {"unique"}  # at least five spare cards
 
-# A pinwheel looks the same after each quarter turn, and an S only after a half turn.
-turnable = {"Pinwheel": [".G..", "...G", "G...", "..G."], "S": ["BBBB", "B...", "...B", "BBBB"]}
-assert (check({name: list(map(list, rows)) for name, rows in turnable.items()}, cards=4)
-        == {"one answer, which also works turned"})
+    # A pinwheel looks the same after each quarter turn, and an S only after a half turn.
+    turnable = {"Pinwheel": [".G..", "...G", "G...", "..G."], "S": ["BBBB", "B...", "...B", "BBBB"]}
+    assert (check({name: list(map(list, rows)) for name, rows in turnable.items()}, cards=4)
+            == {"one answer, which also works turned"})
