@@ -132,6 +132,14 @@ fn needs_at_least(deck: [Card], size: Grid, picture: Paint, cards: Size) -> Bool
   fits = deck.map(piece => Fit.new(piece, picture))
   findings =
     solver.solve(size, fits, Limits { stacks: 1, steps: Int.max_value(), cards: cards - 1 })
+  prove every other: Stack {
+    if is_answer(deck, other, size, picture) and other.size < cards and findings.covers(cards - 1) {
+      findings.stacks.has(without_hidden(deck, other))
+    }
+  } by {
+    solver.answer_is_a_solution(fits, deck, size, picture, other)
+  }
+
   findings.stacks.is_empty() and findings.covers(cards - 1)
 }
 

@@ -60,8 +60,22 @@ spec fn Puzzle.has_every_picture(self, gallery: Gallery) -> Bool {
 // Tries each number of cards from `settings.cards` up, and returns the first puzzle that meets
 // every demand. Failing that, it returns the closest, or none if no count gave a deck.
 pub fn design_fewest(gallery: Gallery, settings: Settings, most_cards: CardCount) -> Puzzle? {
+  // Each count in the range is asked for just as it would be alone, and a puzzle that meets the
+  // demands is one that a count gave.
+  claim before design(given, tried) {
+    identical(given, gallery)
+      and tried == Settings { ..settings, cards: tried.cards }
+      and settings.cards <= tried.cards <= most_cards
+  }
+
+  claim if result is some(puzzle) and puzzle.misses().is_empty() {
+    any design(_, _) returned made { made is some(found) and identical(found, puzzle) }
+  }
+
   var near_misses = List<Puzzle>()
   for cards in settings.cards..=most_cards {
+    invariant every missed in near_misses { not missed.misses().is_empty() }
+
     if not gallery.fits_on(cards) { continue }
     puzzle = design(gallery, Settings { ..settings, cards }) else continue
     if puzzle.misses().is_empty() { return puzzle }
@@ -166,7 +180,6 @@ fn attempt(gallery: Gallery, settings: Settings, aim: Aim, turn: Size) -> Puzzle
     originals.pictures.map(picture => if aim is :usual { Demand {} } else { picture.demand })
   depths = planned_depths(demands, deepest)
   sketch = anneal.anneal(originals, settings.cards, depths, settings.passes, edit rng)
-
   if sketch.faults() > 0 { return none }
 
   weights = demands.map(wanted => rival_weight(wanted))
@@ -176,6 +189,18 @@ fn attempt(gallery: Gallery, settings: Settings, aim: Aim, turn: Size) -> Puzzle
   }
 
   answers = sketch.goals.map(goal => answer_for(deck, gallery.size, goal))
+  judged(
+    gallery,
+    deck,
+    sources.map(source => stack.turned(answers[source.original], source.quarters)),
+  )
+}
+
+// Marks each picture's answer, and holds it to the picture's demand.
+fn judged(gallery: Gallery, deck: List<Card>, answers: [Stack]) -> Puzzle {
+  require deck.all(piece => piece.size == gallery.size), answers.size == gallery.pictures.size
+  claim result.deck == deck, result.has_every_picture(gallery)
+
   var challenges = List<Challenge>()
   for i, picture in gallery.pictures {
     invariant challenges.size == i
@@ -183,8 +208,7 @@ fn attempt(gallery: Gallery, settings: Settings, aim: Aim, turn: Size) -> Puzzle
       challenges[k].picture == gallery.pictures[k] and challenges[k].is_true_of(deck, gallery.size)
     }
 
-    answer = stack.turned(answers[sources[i].original], sources[i].quarters)
-    challenges.push(Challenge.new(deck, gallery.size, picture, answer))
+    challenges.push(Challenge.new(deck, gallery.size, picture, answers[i]))
   }
 
   Puzzle.new(gallery.size, deck, challenges)
