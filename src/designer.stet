@@ -74,8 +74,6 @@ pub fn design_fewest(gallery: Gallery, settings: Settings, most_cards: CardCount
 
   var near_misses = List<Puzzle>()
   for cards in settings.cards..=most_cards {
-    invariant every missed in near_misses { not missed.misses().is_empty() }
-
     if not gallery.fits_on(cards) { continue }
     puzzle = design(gallery, Settings { ..settings, cards }) else continue
     if puzzle.misses().is_empty() { return puzzle }

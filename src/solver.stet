@@ -131,7 +131,7 @@ simd fn Search.extend(edit self, open: Cells, unused: u64) {
   proof all_are_left(self, open, unused)
   while cards != 0 {
     invariant @follows(old self, @laid), cards & ~unused == 0
-    invariant @has_left(Choices { cards })
+    invariant @has_left(Choices { cards })  // The inner loop narrows this to one card's poses.
 
     spec cards_before = cards
     card = pop_bit(edit cards)
