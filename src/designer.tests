@@ -192,6 +192,27 @@ test "any request with demands gives the plain version's puzzle" (
   expect design(gallery, settings) == plain.design(gallery, settings)
 }
 
+test "a range gives its first count that works, or else the closest of any count" (
+  size: Grid,
+  demands: Demands,
+  seed: Int,
+) {
+  gallery = with_demands(model.icons(size, demands.size, seed), demands) else return
+  settings = Settings { cards: 2, seed, attempts: 1, passes: 4, changes: 60 }
+  fewest = demands.map(wanted => wanted.grade?.cards else 2).max() else 2
+  alone = List
+    .filled_by(8 - fewest, i => design(gallery, Settings { ..settings, cards: fewest + i }))
+    .filter_map(puzzle => puzzle)
+  chosen = design_fewest(gallery, settings, 7)
+  if alone.first_where(puzzle => puzzle.misses().is_empty()) is some(first) {
+    expect chosen == first
+  } else if chosen is some(closest) {
+    expect alone.has(closest) and alone.all(other => other.misses().size >= closest.misses().size)
+  } else {
+    expect alone.is_empty()
+  }
+}
+
 test "writing down what a range gave changes neither its count nor its pages" (
   size: Grid,
   count: Several,
