@@ -123,8 +123,8 @@ pub fn easiest_answer(deck: [Card], size: Grid, picture: Paint, planned: Stack) 
   planned
 }
 
-// Says whether every stack of fewer cards has been excluded. This has no limit on its steps, as
-// `easiest_answer` does, but under five cards there are only some millions of stacks to extend.
+// Says whether every stack of fewer cards has been excluded. Unlike `easiest_answer`, this has no
+// limit on its steps, but under five cards there are only some millions of stacks to extend.
 fn needs_at_least(deck: [Card], size: Grid, picture: Paint, cards: Size) -> Bool {
   proved require stack.all_have_size(deck, size)
   claim if result { has_no_answer_under(deck, size, picture, cards) }
