@@ -204,12 +204,11 @@ test "a range gives its first count that works, or else the closest of any count
     .filled_by(8 - fewest, i => design(gallery, Settings { ..settings, cards: fewest + i }))
     .filter_map(puzzle => puzzle)
   chosen = design_fewest(gallery, settings, 7)
+  expect (chosen is none) == alone.is_empty()
   if alone.first_where(puzzle => puzzle.misses().is_empty()) is some(first) {
     expect chosen == first
   } else if chosen is some(closest) {
     expect alone.has(closest) and alone.all(other => other.misses().size >= closest.misses().size)
-  } else {
-    expect alone.is_empty()
   }
 }
 
