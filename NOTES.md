@@ -1,7 +1,7 @@
 # Notes
 
 ## Open questions
-- **Which count wins if demands could be met on fewer cards than give a deck without them?** A range has to take the first count that works, and also has to keep its deck when staff write down that deck's grades. Both hold only if a count that gives no deck without the demands gives none with them, so that's what is taken. The alternative finds a few more decks, but writing down grades could then mean cutting new cards.
+- **What should happen if two letters share an ink, and that spoils a challenge?** Any ink is meant to do for any letter, and to leave the list as it is. But visitors see inks and not letters. With `--ink P=#222222`, purple is black, so another stack may show a picture that's marked unique, or a shorter one may beat a demanded grade. Rules 3, 6 and 7 come first, so just those requests are refused, and any other shared ink is accepted. The alternative is to print a weaker mark where nothing was demanded, but then inks would change the list.
 
 ## Rules that must always hold
 1. If I stack the cards as an answer says, I see its picture, cell for cell.
@@ -11,7 +11,10 @@
 5. The cards that I print, fold and cut are the ones that the answers were worked out for.
 6. If I demand a grade and get a deck, the answer has that many cards, and every shorter stack has been excluded. A search that stopped early doesn't count.
 7. A deck that misses any of my demands is never written.
-8. A request with no demand and no range gives the same pages as before, as quickly.
+8. A request with no demand, no range and no `--ink` gives the same pages as before, as quickly.
+9. A letter has one ink everywhere in the file, so the cards match the challenges.
+10. Choosing inks never moves a window or changes a cell's letter.
+11. A request without `--ink` gives the same pages and list as it did before inks could be chosen, as quickly.
 
 ## Other rules
 Decided by the owner:
@@ -24,6 +27,7 @@ Decided by the owner:
 - A blank line doesn't end a picture, so rows may be spaced out. If staff forget a name, or write it as `# Fish` with no colon, its rows join the picture before it.
 - Unique comes before hard wherever no demand says otherwise. The designer settles for shorter stacks if that leaves even one fewer challenge with other answers.
 - A seed gives the same deck in a later release, so that staff can reprint a lost card. That rules out making the program faster by searching less, or in another way. It doesn't rule out printing another of a challenge's answers, where it has several.
+- A count that gives no deck without the demands gives none with them. That's how a range can take the first count that works, and still keep its deck when staff write down that deck's grades.
 
 Demands and ranges:
 - After the last colon of its name, a picture may demand a grade, `unique` or both. A grade demands a shortest answer of exactly two, three, four or five cards. `unique` is also met by "one answer, which also works turned".
@@ -31,6 +35,14 @@ Demands and ranges:
 - A range takes the lowest count that gives such a deck, with the pages and the list of that count alone, and then a line such as `Cards: 9`. Counts too small for a demanded grade are passed over.
 - These exit with 2 before any search, and give the line: an unknown or repeated word or two grades, a grade that needs more cards than are allowed, different grades on pictures that share a stack, and a comment that ends with a colon and a demand and has a row next.
 - If decks are found but none meets every demand, it exits with 1, writes nothing, and names each picture that the closest deck fails. That's the deck that satisfies the most pictures, at any count, and then has the most unique answers, and then the fewest cards. A turned copy counts as a picture, and is named too.
+
+Inks:
+- `--ink P=#8b5a2b` prints every `P` cell in that ink, on the cards, the challenges and the answers, whether or not a picture uses the letter. The deck, the list and the rest of the file are those of the request without it.
+- The letter is written as in a picture, so `p` is unknown. The six hex digits may be in either case, which makes no difference to the file.
+- An unknown letter, a letter that's named twice, even with the same ink, or an ink in another form exits with 2 before any search, and names `--ink`.
+- If letters share an ink, chosen or usual, the finished deck is judged again as it will look. If a mark for a single answer or a demanded grade can't then be confirmed, it exits with 2, writes nothing, and names `--ink`, the letters and each such picture. It doesn't try another deck or count.
+- A challenge with other answers and no demanded grade keeps its printed answer and grade, even if a shared ink gives it a shorter one.
+- Inks are the same only if all six digits are. Telling close shades apart is left to staff.
 
 The rest:
 - A deck shows all of the pictures, or nothing is written. No picture is left out or altered.
