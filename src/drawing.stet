@@ -2,6 +2,7 @@
 import markup
 import ./card { Card, View }
 import ./grid { Cells, Grid, Pose }
+import ./inks { Palette }
 import ./stack { CardIndex, Layer }
 
 // With these, a card's two faces fit side by side on A4 or US Letter.
@@ -10,12 +11,12 @@ const longest_side = 72
 
 // Draws a card to cut out. Its back is beside its front, as it looks once the card is flipped, so
 // folding between them brings each window onto itself.
-pub fn cutout(piece: Card, index: CardIndex) -> Html {
+pub fn cutout(piece: Card, index: CardIndex, palette: Palette) -> Html {
   (width, height) = face_size(piece.size)
   """
     <svg class="cutout" width="{2 * width + 2}mm" height="{height + 2}mm" viewBox="-1 -1 {2 * width + 2} {height + 2}">
-    <g class="front">{face(piece, index, 0)}</g>
-    <g class="back" transform="translate({width} 0)">{face(piece, index, 4)}</g>
+    <g class="front">{face(piece, index, 0, palette)}</g>
+    <g class="back" transform="translate({width} 0)">{face(piece, index, 4, palette)}</g>
     <path class="fold" d="M{width} 0v{height}" stroke="#000" stroke-width="0.3" stroke-dasharray="2 2"/>
     <rect width="{2 * width}" height="{height}" fill="none" stroke="#000" stroke-width="0.3"/>
     </svg>
@@ -24,11 +25,11 @@ pub fn cutout(piece: Card, index: CardIndex) -> Html {
 }
 
 // Draws a small copy of some cells, with no frame. The hidden ones are shaded.
-pub fn thumbnail(size: Grid, view: View, hidden: Cells) -> Html {
+pub fn thumbnail(size: Grid, view: View, hidden: Cells, palette: Palette) -> Html {
   (width, height) = (cell_side(size) * size.width, cell_side(size) * size.height)
   """
     <svg viewBox="-1 -1 {width + 2} {height + 2}">
-    {cells(size, view, hidden, 0)}<rect width="{width}" height="{height}" fill="none" stroke="#000" stroke-width="0.6"/>
+    {cells(size, view, hidden, 0, palette)}<rect width="{width}" height="{height}" fill="none" stroke="#000" stroke-width="0.6"/>
     </svg>
     """
 }
@@ -39,7 +40,7 @@ fn face_size(size: Grid) -> (Int, Int) {
   (cell_side(size) * size.width + 2 * frame, cell_side(size) * size.height + 2 * frame)
 }
 
-fn face(piece: Card, index: CardIndex, unturned: Pose) -> Html {
+fn face(piece: Card, index: CardIndex, unturned: Pose, palette: Palette) -> Html {
   (width, height) = face_size(piece.size)
   (center_x, center_y) = (F64(width) / 2.0, F64(height) / 2.0)
   var labels = List<Html>()
@@ -56,19 +57,19 @@ fn face(piece: Card, index: CardIndex, unturned: Pose) -> Html {
 
   """
     <rect width="{width}" height="{height}" fill="#d9d4c7"/>
-    {cells(piece.size, piece.view(unturned), 0, frame)}{labels}
+    {cells(piece.size, piece.view(unturned), 0, frame, palette)}{labels}
     """
 }
 
 // A window is gray and crossed out, so that it can't be taken for a white cell.
-fn cells(size: Grid, view: View, hidden: Cells, margin: Int) -> List<Html> {
+fn cells(size: Grid, view: View, hidden: Cells, margin: Int, palette: Palette) -> List<Html> {
   side = cell_side(size)
   var shapes = List<Html>()
   grid.each_bit(size.cells(), cell => {
     (x, y) = (margin + side * (cell % 8), margin + side * (cell / 8))
     is_solid = grid.has(view.solid, cell)
     color = view.paint.color(cell)
-    (kind, ink) = if is_solid { ("cell", color.ink) } else { ("window", "#eeeeee") }
+    (kind, ink) = if is_solid { ("cell", palette.ink(color)) } else { ("window", "#eeeeee") }
     shapes.push("""
       <rect class="{kind}" x="{x}" y="{y}" width="{side}" height="{side}" fill="{ink}" stroke="#777" stroke-width="0.15"/>
 

@@ -4,6 +4,7 @@ import io
 import unicode
 import ./counts { Counts }
 import ./designer { Puzzle, Settings }
+import ./inks { Palette }
 import ./pictures
 import ./sheets
 import ./stack
@@ -41,19 +42,19 @@ fn main() -> u8 {
 
   // All that it writes is the designer's puzzle, and never over the pictures.
   claim never uses files except [files.read, save_pages]
-  claim before save_pages(_, saved) {
+  claim before save_pages(_, saved, _) {
     any designer.design_fewest(_, _, _) returned made {
       made is some(puzzle) and identical(puzzle, saved)
     }
   }
 
-  claim before save_pages(out, _) {
+  claim before save_pages(out, _, _) {
     any io.read_text(input) returned _ { io.is_same_file(input, out) returned false }
   }
 
   // It only lists challenges once their pages are saved, and never hides a save that failed.
   claim before summary(listed) {
-    any save_pages(_, saved) returned _ { identical(saved, listed) }
+    any save_pages(_, saved, _) returned _ { identical(saved, listed) }
   }
 
   claim if result == 0 { save_pages never failed }
@@ -82,26 +83,28 @@ fn main() -> u8 {
     return 1
   }
 
-  save_pages(out, puzzle) catch e { return report_lost_output(e) }
+  save_pages(out, puzzle, Palette {}) catch e { return report_lost_output(e) }
   Console.print(summary(puzzle))
   if options.cards.is_range { Console.print("Cards: {puzzle.deck.size}") }
   0
 }
 
-fn save_pages(out: Path, puzzle: Puzzle) {
+fn save_pages(out: Path, puzzle: Puzzle, palette: Palette) {
   // A deck that misses a demand is never written.
   proved require every made in puzzle.challenges { made.is_as_demanded(puzzle.deck, puzzle.size) }
 
   // This replaces a file whole or not at all, and writes to a pipe or a device in order.
   claim never uses files except [io.save_or_print]
   claim before io.save_or_print(path, _) { path is some(named) and identical(named, out) }
-  claim before sheets.write(drawn, _) { identical(drawn, puzzle) }
+  claim before sheets.write(drawn, used, _) {
+    identical(drawn, puzzle) and identical(used, palette)
+  }
 
   // It only returns once the save has succeeded.
   claim if succeeds { io.save_or_print returned _ }
   claim if succeeds { sheets.write returned _ }
 
-  io.save_or_print(out, add => sheets.write(puzzle, add))
+  io.save_or_print(out, add => sheets.write(puzzle, palette, add))
 }
 
 fn report_lost_output(e: io.Error) -> u8 { io.report(3, "windowcards: can't save the pages: {e}") }

@@ -100,20 +100,20 @@ test "a save that runs out of room keeps the old file, and leaves no other"
     with Fs, Disk, FileInfo, FileControl = disk_with_old_pages() {
   size = sheets.document(large_puzzle()).size
   Fs.free_bytes = each(0, 1, size / 2, size - 1)
-  expect save_pages("pages", large_puzzle()) fails io.Error { reason: :full, .. }
+  expect save_pages("pages", large_puzzle(), Palette {}) fails io.Error { reason: :full, .. }
   expect Fs.files == disk_with_old_pages().files
 }
 
 test "whichever step of a save fails, the file is the old one or all of the new"
     with Fs, Disk, FileInfo, FileControl = disk_with_old_pages() {
   pages = sheets.document(large_puzzle())
-  save_pages("trial", large_puzzle())
+  save_pages("trial", large_puzzle(), Palette {})
   expect Disk.write_at.calls.size > 1
   step = each(0..Fs.changes_tried)
   if each(false, true) { Fs.failing_changes = [step] } else { Disk.power_loss_after = step }
 
   var is_saved = true
-  save_pages("pages", large_puzzle()) catch _ { is_saved = false }
+  save_pages("pages", large_puzzle(), Palette {}) catch _ { is_saved = false }
   Disk.restart(each(0..4))
   left = io.read("pages")
   expect left == pages or (not is_saved and left == "kept".bytes)

@@ -1,7 +1,7 @@
 // The colors of a grid's cells, as bit planes.
 import ./grid { Cell, Cells, Grid, Pose, Quarters }
 
-pub table Color | letter: u8 | ink: Str {
+pub table Color | letter: u8 | usual_ink: Str {
   white         | '.'        | "#ffffff"
   red           | 'R'        | "#d92b2b"
   orange        | 'O'        | "#f58a1f"
@@ -11,6 +11,8 @@ pub table Color | letter: u8 | ink: Str {
   purple        | 'P'        | "#6f3fa8"
   black         | 'K'        | "#222222"
 }
+
+pub fn color_for(letter: u8) -> Color? { Color.all.first_where(color => color.letter == letter) }
 
 // Plane k has the cells whose color's number has bit k set. The default is all white.
 pub data Paint { planes: [Cells; 3] = [0; 3] }

@@ -87,12 +87,10 @@ fn split_drawings(text: Str) -> List<Drawing> {
 }
 
 fn Drawing.add_row(edit self, line: Line) {
-  row = line.text.bytes.map(letter => color_for(letter) else fail line.error(:unknown_color))
+  row = line.text.bytes.map(letter => paint.color_for(letter) else fail line.error(:unknown_color))
   if @rows.first() is some(first) and first.size != row.size { fail line.error(:ragged) }
   @rows.push(row)
 }
-
-fn color_for(letter: u8) -> Color? { Color.all.first_where(color => color.letter == letter) }
 
 fn Drawing.measure(self) -> Grid {
   height = Side.of(@rows.size) else fail @name.error(:bad_size)

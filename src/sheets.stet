@@ -5,6 +5,7 @@ import ./challenge { Challenge }
 import ./designer { Puzzle }
 import ./drawing
 import ./grid { Cells, Grid }
+import ./inks { Palette }
 
 const style: Html = embed "style.html"
 
@@ -43,24 +44,27 @@ const answers_heading = """
   """
 
 // Passes the file to `add` a card or a challenge at a time, since all of it can take megabytes.
-pub fn write<E>(puzzle: Puzzle, add: fn([u8]) fails E) {
+pub fn write<E>(puzzle: Puzzle, palette: Palette, add: fn([u8]) fails E) {
   add(opening)
   add(style.text())
   add(cards_heading)
-  for index, piece in puzzle.deck { add(drawing.cutout(piece, index).text()) }
+  for index, piece in puzzle.deck { add(drawing.cutout(piece, index, palette).text()) }
   add(challenges_heading)
-  for index, made in puzzle.challenges { add(challenge_card(puzzle.size, made, index + 1).text()) }
+  for index, made in puzzle.challenges {
+    add(challenge_card(puzzle.size, made, index + 1, palette).text())
+  }
+
   add(answers_heading)
-  for index, made in puzzle.challenges { add(answer(puzzle, made, index + 1).text()) }
+  for index, made in puzzle.challenges { add(answer(puzzle, made, index + 1, palette).text()) }
   add("</section>\n")
 }
 
-fn challenge_card(size: Grid, made: Challenge, number: Int) -> Html {
+fn challenge_card(size: Grid, made: Challenge, number: Int, palette: Palette) -> Html {
   grade = made.grade()
   """
     <div class="challenge">
     <h2>{number}. {made.picture.name}</h2>
-    {target(size, made)}
+    {target(size, made, palette)}
     <p>{"★".repeat(grade.stars)} {grade.name}, {made.answer.size.with_noun("card", "cards")}</p>
     <p class="mark">{made.uniqueness.label}</p>
     </div>
@@ -68,12 +72,12 @@ fn challenge_card(size: Grid, made: Challenge, number: Int) -> Html {
     """
 }
 
-fn answer(puzzle: Puzzle, made: Challenge, number: Int) -> Html {
+fn answer(puzzle: Puzzle, made: Challenge, number: Int, palette: Palette) -> Html {
   var layers = List<Html>(), covered: Cells = 0
   for level, layer in made.answer {
     view = puzzle.deck[layer.card].view(layer.pose)
     if level > 0 { layers.push(" on ") }
-    picture = drawing.thumbnail(puzzle.size, view, covered & view.solid)
+    picture = drawing.thumbnail(puzzle.size, view, covered & view.solid, palette)
     layers.push("<figure>{picture}<figcaption>{layer.label()}</figcaption></figure>")
     covered |= view.solid
   }
@@ -81,12 +85,12 @@ fn answer(puzzle: Puzzle, made: Challenge, number: Int) -> Html {
   """
     <div class="answer">
     <h2>{number}. {made.picture.name}</h2>
-    {layers} = <figure>{target(puzzle.size, made)}<figcaption>picture</figcaption></figure>
+    {layers} = <figure>{target(puzzle.size, made, palette)}<figcaption>picture</figcaption></figure>
     </div>
 
     """
 }
 
-fn target(size: Grid, made: Challenge) -> Html {
-  drawing.thumbnail(size, View { solid: size.cells(), paint: made.picture.paint }, 0)
+fn target(size: Grid, made: Challenge, palette: Palette) -> Html {
+  drawing.thumbnail(size, View { solid: size.cells(), paint: made.picture.paint }, 0, palette)
 }

@@ -1,21 +1,23 @@
+import ./inks
 import ./model { small_card, small_paint, two_by_two }
+import ./paint { Color }
 import ./pictures { Picture }
 import ./stack { Layer }
 
-pub fn document(puzzle: Puzzle) -> List<u8> {
+pub fn document(puzzle: Puzzle, palette: Palette = Palette {}) -> List<u8> {
   var bytes = List<u8>()
-  write(puzzle, piece => bytes.extend(piece))
+  write(puzzle, palette, piece => bytes.extend(piece))
   bytes
 }
 
-fn printed(name: Str) -> Text {
+fn printed(name: Str, palette: Palette = Palette {}) -> Text {
   deck = [small_card("RG  ", "KK  "), small_card("YYB.", "PPPP")]
   picture = Picture { name, paint: small_paint("KKB.") }
   made = Challenge.new(deck, two_by_two, picture, [
     Layer { card: 0, pose: 4 },
     Layer { card: 1, pose: 0 },
   ])
-  pages = document(Puzzle.new(two_by_two, copy deck[..], [made]))
+  pages = document(Puzzle.new(two_by_two, copy deck[..], [made]), palette)
   pages.into_text() else panic("it isn't UTF-8")
 }
 
@@ -32,3 +34,15 @@ test "a name can't add markup" {
 }
 
 test "the two hidden squares are shaded" { expect printed("Night").count("fill-opacity") == 2 }
+
+// The inks to try are those of a window, the shading, a frame and the lines.
+test "an ink changes each cell of its letter, and nothing else" {
+  (color, ink) = (each(Color.all), each("#eeeeee", "#aaaaaa", "#d9d4c7", "#777777", "#000000"))
+  expect printed("Night", inks.palette_of(["{Char(color.letter)}={ink}"]))
+    == printed("Night").replace(color.usual_ink, ink)
+}
+
+test "two letters can trade inks" {
+  traded = printed("Night").split_text("#222222").map(part => part.replace("#ffffff", "#222222"))
+  expect printed("Night", inks.palette_of(["K=#ffffff", ".=#222222"])) == traded.join("#ffffff")
+}
