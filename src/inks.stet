@@ -42,3 +42,14 @@ pub fn Palette.ink(self, color: Color) -> Str {
 
   color.usual_ink
 }
+
+// Returns the first color with the same ink, which stands for all those that look like it.
+pub fn Palette.lookalike(self, color: Color) -> Color {
+  Color.all.first_where(other => @ink(other) == @ink(color)) else panic("a color has no ink")
+}
+
+// Returns each group of colors that share an ink.
+pub fn Palette.shared(self) -> List<List<Color>> {
+  groups = Color.all.map(first => Color.all.filter(color => @lookalike(color) == first))
+  groups.filter(group => group.size > 1)
+}

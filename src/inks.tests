@@ -31,3 +31,10 @@ test "a letter that isn't named keeps its usual ink" {
   expect Color.all.map(color => palette.ink(color)).join(" ")
     == "#fff3d0 #d92b2b #f58a1f #ffde3b #2fa866 #4aa3e8 #8b5a2b #222222"
 }
+
+test "inks are shared whether they're chosen or usual, and in either case" {
+  expect Palette {}.shared().is_empty()
+  expect palette_of(["P=#222222", "K=#6f3fa8", "R=#222223"]).shared().is_empty()
+  expect palette_of(["P=#222222", "R=#ABCDEF", "G=#abcdef", ".=#AbCdEf"]).shared()
+    == [[:white, :red, :green], [:purple, :black]]
+}
