@@ -1,10 +1,12 @@
-// windowcards PICTURES --cards N[-M] --out FILE
+// windowcards PICTURES --cards N[-M] --out FILE [--ink P=#8b5a2b]...
 import cli
 import io
 import unicode
+import ./challenge { Challenge }
 import ./counts { Counts }
 import ./designer { Puzzle, Settings }
-import ./inks { Palette }
+import ./inks { Choices, Palette }
+import ./lookalikes
 import ./pictures
 import ./sheets
 import ./stack
@@ -18,10 +20,11 @@ data Options {
   out: cli.File,       // the HTML file to print
   seed: Int = 1,       // another seed gives another deck
   effort: Effort = 1,  // search this many times as long
+  ink: Choices,        // print a letter in another ink, as in P=#8b5a2b
 }
 
 Options is cli.Cli {
-  file as "PICTURES", cards as "-c --cards N", out as "-o --out"
+  file as "PICTURES", cards as "-c --cards N", out as "-o --out", ink as "--ink LETTER=#RRGGBB"
 }
 
 fn main() -> u8 {
@@ -83,7 +86,14 @@ fn main() -> u8 {
     return 1
   }
 
-  save_pages(out, puzzle, Palette {}) catch e { return report_lost_output(e) }
+  palette = Palette { choices: options.ink }
+  spoiled = lookalikes.spoiled(puzzle, palette)
+  if not spoiled.is_empty() {
+    io.print_error(confusion(palette, spoiled))
+    return 2
+  }
+
+  save_pages(out, puzzle, palette) catch e { return report_lost_output(e) }
   Console.print(summary(puzzle))
   if options.cards.is_range { Console.print("Cards: {puzzle.deck.size}") }
   0
@@ -116,6 +126,14 @@ fn shortfall(puzzle: Puzzle) -> Text {
     text.add("\n  {made.picture.name}: got {made.grade().name}, {made.uniqueness.label}")
   }
 
+  text
+}
+
+fn confusion(palette: Palette, spoiled: [Challenge]) -> Text {
+  groups = palette.shared().map(group => group.map(color => "`{Char(color.letter)}`").join(" and "))
+  var text = "windowcards: --ink gives one ink to {groups.join(", and one to ")}, "
+    + "so other stacks may show these pictures; give each letter its own:"
+  for made in spoiled { text.add("\n  {made.picture.name}") }
   text
 }
 

@@ -123,9 +123,10 @@ const boat = ".KR.\n.KRR\nOOOO\nBOOB\n"
 const tree = ".GG.\nGGGG\n.KK.\n.KK.\n"
 
 // Runs the tool on these pictures, and checks that it only replaces the pages if it succeeds.
-fn run_on(text: Str, cards: Str) -> CommandResult {
+fn run_on(text: Str, cards: Str, options: Str = "") -> CommandResult {
   scenarios.write_file("pictures", text)
-  run = run_command("pictures --cards {cards} --out old")
+  scenarios.write_file("old", "kept")
+  run = run_command("pictures --cards {cards} --out old {options}")
   expect (read_file("old") == "kept") == (run.exit_code != 0)
   run
 }
@@ -178,5 +179,106 @@ test "a deck that misses a demand isn't written, and what it got is reported" wi
       1,
       "none of the decks that were found meets every demand; the closest has 5 cards, and fails these:\n  Dot: got hard, unique",
     )
+  })
+}
+
+const purple_tree = ".GG.\nGGGG\n.PP.\n.PP.\n"
+
+// Each change is a letter, its usual ink and its new one. The pages have to be the usual ones, but
+// for those inks, and the list has to be the usual one, which is returned.
+fn list_with_inks(text: Str, cards: Str, changes: [(Str, Str, Str)]) -> Text {
+  usual = run_on(text, cards)
+  var pages = read_file("old") else panic("no pages"), options = ""
+  for (letter, usual_ink, ink) in changes {
+    expect pages.contains(usual_ink)
+    pages = pages.replace(usual_ink, ink.lower_ascii())
+    options.add(" --ink {letter}={ink}")
+  }
+
+  expect run_on(text, cards, options) == usual and read_file("old") == pages
+  usual.stdout
+}
+
+test "purple can be printed in brown" with scenarios {
+  with_tool(() => {
+    expect list_with_inks("Boat:\n{boat}\nTree:\n{purple_tree}", "4", [("P", "#6f3fa8", "#8b5a2b")])
+      == """
+           picture  grade   answer                mark
+        1  Boat     medium  A5 on B3 on D1        unique
+        2  Tree     hard    A1 on C8 on B7 on D8  unique
+
+        """
+  })
+}
+
+test "several inks can be chosen, in either case, and white is one of them" with scenarios {
+  bear = "Bear:\nP....P\nPPPPPP\nPKPPKP\nPPOOPP\nPPKKPP\n.PPPP.\n"
+  pig = "Pig:\nO....O\nOOOOOO\nOKOOKO\nOORROO\nOORROO\nGO.GOG\n"
+  duck = "Duck:\n...YY.\n...YKO\nY..YY.\nYYYYY.\nBYYYBB\nBBBBBB\n"
+  changes: [(Str, Str, Str)] = [
+    ("P", "#6f3fa8", "#8B5A2B"),
+    (".", "#ffffff", "#FFF3d0"),
+    ("O", "#f58a1f", "#ff9ec4"),
+  ]
+  with_tool(() => {
+    expect list_with_inks("{bear}\n{pig}\n{duck}", "5", changes) == """
+         picture  grade   answer                      mark
+      1  Bear     medium  B3 on E5 on D5              unique
+      2  Pig      hard    C2 on A8 on D2 on E1        unique
+      3  Duck     expert  B7 on A3 on C5 on E1 on D1  unique
+
+      """
+  })
+}
+
+test "inks don't change the deck that demands and a range give" with scenarios {
+  banner = "Flag: hard unique\nKRRRRY\nKRYRRR\nKRRRR.\nK...GG\n"
+  train = "Train: easy\nY...BB\nK...B.\nRRRRBB\n.K..K.\n"
+  changes: [(Str, Str, Str)] = [("G", "#2fa866", "#006d5b"), ("R", "#d92b2b", "#c2185b")]
+  with_tool(() => {
+    expect list_with_inks("{banner}\n{train}", "2-6", changes) == """
+         picture  grade  answer                mark
+      1  Train    easy   A5 on C7              unique
+      2  Flag     hard   D5 on C3 on B5 on A1  unique
+      Cards: 4
+
+      """
+  })
+}
+
+test "a letter that's only on the cards takes its ink too" with scenarios {
+  with_tool(() => {
+    expect list_with_inks("Boat:\n{boat}", "4", [("Y", "#ffde3b", "#b8860b")]) == """
+         picture  grade  answer                mark
+      1  Boat     hard   C6 on B6 on D6 on A5  unique
+
+      """
+  })
+}
+
+test "a mistake in --ink is refused before the pictures are read" with scenarios {
+  options = each(
+    "--ink W=#8b5a2b",
+    "--ink P=#8b5a2b --ink O=#ff9ec4 --ink P=#5b3a1a",
+    "--ink P=#8b5a2b --ink P=#8b5a2b",
+    "--ink P=#8b5",
+    "--ink P=brown",
+    "--ink",
+  )
+  with_tool(() => {
+    run = run_on("Boat:\n{boat}", "4", options)
+    expect run.exit_code == 2 and run.stdout == "" and run.stderr.contains("--ink")
+    expect run_command("gone --cards 4 --out old {options}") == run
+  })
+}
+
+test "a shared ink is only refused if it spoils a challenge" with scenarios {
+  text = "Boat:\n{boat}\nTree:\n{purple_tree}"
+  with_tool(() => {
+    expect run_on(text, "4", "--ink P=#222222") == refusal(
+      2,
+      "--ink gives one ink to `P` and `K`, so other stacks may show these pictures; give each letter its own:\n  Tree",
+    )
+    expect list_with_inks(text, "4", [("P", "#6f3fa8", "#d92b2b")]).count("unique") == 2
   })
 }
