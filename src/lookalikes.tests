@@ -28,7 +28,8 @@ test "a letter that no picture uses can spoil a mark, from the back of a spare c
 }
 
 test "a picture that comes to look the same when turned is no longer unique" {
-  deck = [small_card("RG  ", "KK  "), small_card("YYGP", "KKKK")]
+  // The only other answer is the whole stack, turned.
+  deck = [small_card("R   ", "K   "), small_card("YGGP", "KKKK")]
   expect is_spoiled(deck, 2, "RGGP", "P=#d92b2b")
 }
 
