@@ -45,11 +45,21 @@ pub fn Palette.ink(self, color: Color) -> Str {
 
 // Returns the first color with the same ink, which stands for all those that look like it.
 pub fn Palette.lookalike(self, color: Color) -> Color {
+  claim @ink(result) == @ink(color)
+
   Color.all.first_where(other => @ink(other) == @ink(color)) else panic("a color has no ink")
 }
 
 // Returns each group of colors that share an ink.
 pub fn Palette.shared(self) -> List<List<Color>> {
+  claim if result.is_empty() {
+    every one: Color {
+      every other: Color {
+        if @ink(one) == @ink(other) { one == other }
+      }
+    }
+  }
+
   groups = Color.all.map(first => Color.all.filter(color => @lookalike(color) == first))
   groups.filter(group => group.size > 1)
 }

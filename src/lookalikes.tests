@@ -2,8 +2,6 @@ import random
 import ./demand { Demand }
 import ./inks { palette_of }
 import ./model { Rows, SmallWorld, small_card, small_paint, two_by_two }
-import ./paint { Color }
-import ./stack { Layer, Stack }
 
 // The answer lays the first `cards` of the deck in order, as they are.
 fn is_spoiled(

@@ -55,6 +55,10 @@ fn main() -> u8 {
     any io.read_text(input) returned _ { io.is_same_file(input, out) returned false }
   }
 
+  claim before save_pages(_, _, used) {
+    any cli.read<Options>(_, _, _, _, _) returned asked { identical(used.choices, asked.ink) }
+  }
+
   // It only lists challenges once their pages are saved, and never hides a save that failed.
   claim before summary(listed) {
     any save_pages(_, saved, _) returned _ { identical(saved, listed) }
@@ -102,6 +106,11 @@ fn main() -> u8 {
 fn save_pages(out: Path, puzzle: Puzzle, palette: Palette) {
   // A deck that misses a demand is never written.
   proved require every made in puzzle.challenges { made.is_as_demanded(puzzle.deck, puzzle.size) }
+
+  // Nor is one whose marks or demanded grades would be false in these inks.
+  proved require every made in puzzle.challenges {
+    lookalikes.holds_in_ink(made, puzzle.deck, puzzle.size, palette)
+  }
 
   // This replaces a file whole or not at all, and writes to a pipe or a device in order.
   claim never uses files except [io.save_or_print]
