@@ -1,7 +1,7 @@
 # Notes
 
 ## Open questions
-- **What should happen if two letters share an ink, and that spoils a challenge?** Any ink is meant to do for any letter, and to leave the list as it is. But visitors see inks and not letters. With `--ink P=#222222`, purple is black, so another stack may show a picture that's marked unique, or a shorter one may beat a demanded grade. Rules 3, 6 and 7 come first, so just those requests are refused, and any other shared ink is accepted. The alternative is to print a weaker mark where nothing was demanded, but then inks would change the list.
+None.
 
 ## Rules that must always hold
 1. If I stack the cards as an answer says, I see its picture, cell for cell.
@@ -28,6 +28,7 @@ Decided by the owner:
 - Unique comes before hard wherever no demand says otherwise. The designer settles for shorter stacks if that leaves even one fewer challenge with other answers.
 - A seed gives the same deck in a later release, so that staff can reprint a lost card. That rules out making the program faster by searching less, or in another way. It doesn't rule out printing another of a challenge's answers, where it has several.
 - A count that gives no deck without the demands gives none with them. That's how a range can take the first count that works, and still keep its deck when staff write down that deck's grades.
+- A shared ink that spoils a mark or a demanded grade is refused, and any other is accepted. Inks never change the list, so a weaker mark is never printed in place of refusing.
 
 Demands and ranges:
 - After the last colon of its name, a picture may demand a grade, `unique` or both. A grade demands a shortest answer of exactly two, three, four or five cards. `unique` is also met by "one answer, which also works turned".
