@@ -282,3 +282,22 @@ test "a shared ink is only refused if it spoils a challenge" with scenarios {
     expect list_with_inks(text, "4", [("P", "#6f3fa8", "#d92b2b")]).count("unique") == 2
   })
 }
+
+test "two decks with the same list have different codes" with scenarios {
+  list = """
+       picture  grade  answer                mark
+    1  Boat     easy   D2 on A4              unique
+    2  Tree     hard   C2 on B3 on A8 on D5  unique
+
+    """
+  with_tool(() => {
+    var codes = List<Text>()
+    for words in ["", "unique"] {
+      expect run_on("Boat: easy\n{boat}\nTree: {words}\n{purple_tree}", "4")
+        == CommandResult { stdout: list }
+      codes.push(sheets.code_in(read_file("old") else panic("no pages")))
+    }
+
+    expect codes[0] != codes[1]
+  })
+}

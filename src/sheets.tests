@@ -10,6 +10,18 @@ pub fn document(puzzle: Puzzle, palette: Palette = Palette {}) -> List<u8> {
   bytes
 }
 
+// Returns the deck's code, which has to be the same on each face of a card and under both headings.
+pub fn code_in(pages: Str) -> Text {
+  codes = pages.split_text(`class="code"`).list()[1..].map(rest => {
+    Text((rest.cut('>').1 else panic("a tag isn't closed")).cut('<').0)
+  })
+
+  expect codes.size == 2 * pages.count(`class="cutout"`) + 2
+  expect codes.all(code => code == codes[0])
+  expect codes[0].size == 6 and codes[0].bytes.all(byte => byte.is_letter() or byte.is_digit())
+  codes[0]
+}
+
 fn printed(name: Str, palette: Palette = Palette {}) -> Text {
   deck = [small_card("RG  ", "KK  "), small_card("YYB.", "PPPP")]
   picture = Picture { name, paint: small_paint("KKB.") }
