@@ -12,6 +12,7 @@ from xml.etree import ElementTree
 INKS = {"#ffffff": ".", "#d92b2b": "R", "#f58a1f": "O", "#ffde3b": "Y",
         "#2fa866": "G", "#4aa3e8": "B", "#6f3fa8": "P", "#222222": "K"}
 GRADES = {2: "★ easy", 3: "★★ medium", 4: "★★★ hard", 5: "★★★★ expert"}
+CARDS_BY_CODE = {}
 
 
 def read_rows(element):
@@ -67,6 +68,50 @@ def upright_after(face, label):
     return int(-degrees) // 90 % 4
 
 
+def labels_on(face):
+    return [text for text in face.iter("text") if text.get("class") != "code"]
+
+
+def box_of(text, letter_width):
+    """Returns the left, top, right and bottom of some capitals, once they've been turned."""
+    size, x, y = (float(text.get(name)) for name in ("font-size", "x", "y"))
+    length = letter_width * size * len(text.text)
+    left = x - length / 2 if text.get("text-anchor") == "middle" else x
+    degrees, *pivot = map(float, re.fullmatch(r"rotate\((.*)\)", text.get("transform"))[1].split())
+    center = complex(*pivot)
+    corners = [center + (corner - center) * 1j ** (int(degrees) // 90)
+               for corner in (complex(left, y - size), complex(left + length, y + size / 4))]
+    xs, ys = sorted(at.real for at in corners), sorted(at.imag for at in corners)
+    return xs[0], ys[0], xs[1], ys[1]
+
+
+def code_on(face):
+    """Returns the code, which has to be on the frame, clear of the squares and the labels."""
+    [code] = [text for text in face.iter("text") if text.get("class") == "code"]
+    assert code.get("font-family") == "monospace"
+    left, top, right, bottom = box_of(code, letter_width=0.65)
+    outline, *squares = face.iter("rect")
+    assert 0 < left and right < int(outline.get("width"))
+    assert 0 < top and bottom < int(outline.get("height"))
+    taken = [box_of(label, letter_width=1) for label in labels_on(face)]
+    for square in squares:
+        x, y, side = (int(square.get(name)) for name in ("x", "y", "width"))
+        taken.append((x, y, x + side, y + side))
+    assert all(right < x0 or x1 < left or bottom < y0 or y1 < top for x0, y0, x1, y1 in taken)
+    return code.text
+
+
+def read_code(page):
+    """Returns the one code that's on every card, and heads the challenges and the answers."""
+    codes = [code_on(face) for source in re.findall(r'<svg class="cutout".*?</svg>', page, re.S)
+             for face in ElementTree.fromstring(source).findall("g")]
+    for title in "Challenges", "Answers":
+        head = re.search(rf"<h1>{title}</h1>(.*?)<div", page, re.S)[1]
+        codes += [re.search(r'Use only cards with the code <b class="code">(.*?)</b>', head)[1]]
+    assert len(set(codes)) == 1 and re.fullmatch("[A-Z0-9]{6}", codes[0]), codes
+    return codes[0]
+
+
 def make_cards(page):
     """Returns, for each label, the solid squares of its card when that label is upright on top."""
     views = {}
@@ -83,7 +128,7 @@ def make_cards(page):
         check_balanced(read_rows(front))
         for face in front, back:
             check_centered(face)
-            for label in face.iter("text"):
+            for label in labels_on(face):
                 assert label.text not in views, "a label is printed twice"
                 views[label.text] = solid(turn(read_rows(face), upright_after(face, label)))
     return views
@@ -146,6 +191,7 @@ def check(pictures, cards, demands={}):
         page = file.read()
 
     views = make_cards(page)
+    assert CARDS_BY_CODE.setdefault(read_code(page), views) == views, "two decks share a code"
     first = next(iter(pictures.values()))
     poses = "12345678" if len(first) == len(first[0]) else "1357"
     assert views.keys() == {name + n for name in string.ascii_uppercase[:cards] for n in poses}
@@ -204,3 +250,7 @@ if __name__ == "__main__":
     turnable = {"Pinwheel": [".G..", "...G", "G...", "..G."], "S": ["BBBB", "B...", "...B", "BBBB"]}
     assert (check({name: list(map(list, rows)) for name, rows in turnable.items()}, cards=4)
             == {"one answer, which also works turned"})
+
+    # The narrowest cards have the least room for a code.
+    check(noise(2, 2, 8), cards=3)
+    check(noise(2, 8, 2), cards=3)
