@@ -11,10 +11,11 @@ None.
 5. The cards that I print, fold and cut are the ones that the answers were worked out for.
 6. If I demand a grade and get a deck, the answer has that many cards, and every shorter stack has been excluded. A search that stopped early doesn't count.
 7. A deck that misses any of my demands is never written.
-8. A request with no demand, no range and no `--ink` gives the same pages as before, as quickly.
+8. A request with no demand, no range and no `--ink` gives the same pages as before, apart from the deck's code and the words about it, as quickly.
 9. A letter has one ink everywhere in the file, so the cards match the challenges.
 10. Choosing inks never moves a window or changes a cell's letter.
-11. A request without `--ink` gives the same pages and list as it did before inks could be chosen, as quickly.
+11. A request without `--ink` gives the same pages and list as it did before inks could be chosen, apart from those same additions, as quickly.
+12. Every card, the challenges and the answers in a file carry one code, and the same cards always get that code.
 
 ## Other rules
 Decided by the owner:
@@ -50,6 +51,7 @@ The rest:
 - In a stack that the designer plans, each card shows at least half of an even split of the picture. A shorter answer that turns up by chance needn't, and is printed in its place.
 - At least an eighth of each card is windows, and at least a quarter is solid.
 - The deck has exactly as many cards as were asked for. Any that no printed answer uses are named under the list of challenges.
+- A deck's code is in capitals and digits, with no 0, 1, I or O, and stays the same in later releases. The same cards under other labels are another deck, with another code.
 - An oblong card can be flipped and given a half turn, but not a quarter turn.
 - Pictures that are the same apart from a turn share one stack, and so one grade. A demand on one holds for them all.
 - Challenges are numbered from the fewest cards to the most, and otherwise in the order of the file.

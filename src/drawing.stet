@@ -11,12 +11,12 @@ const longest_side = 72
 
 // Draws a card to cut out. Its back is beside its front, as it looks once the card is flipped, so
 // folding between them brings each window onto itself.
-pub fn cutout(piece: Card, index: CardIndex, palette: Palette) -> Html {
+pub fn cutout(piece: Card, index: CardIndex, code: Str, palette: Palette) -> Html {
   (width, height) = face_size(piece.size)
   """
     <svg class="cutout" width="{2 * width + 2}mm" height="{height + 2}mm" viewBox="-1 -1 {2 * width + 2} {height + 2}">
-    <g class="front">{face(piece, index, 0, palette)}</g>
-    <g class="back" transform="translate({width} 0)">{face(piece, index, 4, palette)}</g>
+    <g class="front">{face(piece, index, 0, palette)}{stamp(piece.size, code)}</g>
+    <g class="back" transform="translate({width} 0)">{face(piece, index, 4, palette)}{stamp(piece.size, code)}</g>
     <path class="fold" d="M{width} 0v{height}" stroke="#000" stroke-width="0.3" stroke-dasharray="2 2"/>
     <rect width="{2 * width}" height="{height}" fill="none" stroke="#000" stroke-width="0.3"/>
     </svg>
@@ -58,6 +58,17 @@ fn face(piece: Card, index: CardIndex, unturned: Pose, palette: Palette) -> Html
   """
     <rect width="{width}" height="{height}" fill="#d9d4c7"/>
     {cells(piece.size, piece.view(unturned), 0, frame, palette)}{labels}
+    """
+}
+
+// Writes the deck's code on the frame, near a corner. Only a longer edge is sure to have room for
+// it beside a label, so on a tall card it runs up the left.
+fn stamp(size: Grid, code: Str) -> Html {
+  degrees = if size.height > size.width { -90 } else { 0 }
+  pivot = F64(face_size(size).1) / 2.0
+  """
+    <text class="code" x="{frame}" y="5.5" font-size="4" font-family="monospace" transform="rotate({degrees} {pivot} {pivot})">{code}</text>
+
     """
 }
 

@@ -2,6 +2,7 @@
 import markup
 import ./card { View }
 import ./challenge { Challenge }
+import ./deck_code
 import ./designer { Puzzle }
 import ./drawing
 import ./grid { Cells, Grid }
@@ -45,18 +46,28 @@ const answers_heading = """
 
 // Passes the file to `add` a card or a challenge at a time, since all of it can take megabytes.
 pub fn write<E>(puzzle: Puzzle, palette: Palette, add: fn([u8]) fails E) {
+  code = deck_code.of(puzzle.deck)
   add(opening)
   add(style.text())
   add(cards_heading)
-  for index, piece in puzzle.deck { add(drawing.cutout(piece, index, palette).text()) }
+  for index, piece in puzzle.deck { add(drawing.cutout(piece, index, code, palette).text()) }
   add(challenges_heading)
+  add(code_notice(code).text())
   for index, made in puzzle.challenges {
     add(challenge_card(puzzle.size, made, index + 1, palette).text())
   }
 
   add(answers_heading)
+  add(code_notice(code).text())
   for index, made in puzzle.challenges { add(answer(puzzle, made, index + 1, palette).text()) }
   add("</section>\n")
+}
+
+fn code_notice(code: Str) -> Html {
+  """
+    <p>Use only cards with the code <b class="code">{code}</b> on their frames.</p>
+
+    """
 }
 
 fn challenge_card(size: Grid, made: Challenge, number: Int, palette: Palette) -> Html {

@@ -37,7 +37,7 @@ fn printed(name: Str, palette: Palette = Palette {}) -> Text {
 
 test "the pages have each card, the grade, the mark and the answer" {
   text = printed("Night")
-  expect text.count(`class="cutout"`) == 2 and text.count("</text>") == 16
+  expect text.count(`class="cutout"`) == 2 and text.count(`text-anchor="middle"`) == 16
   expect text.contains("<p>★ easy, 2 cards</p>\n<p class=\"mark\">unique</p>")
   expect text.contains("<figcaption>A5</figcaption></figure> on ")
   expect text.contains("<figcaption>B1</figcaption></figure> = ")

@@ -1,20 +1,25 @@
 #!/usr/bin/env python3
 """Designs whole exhibitions at the default effort, and prints how long each takes. Staff may have
-to reprint a lost card from its seed, so the pages have to be those that earlier releases wrote."""
+to reprint a lost card from its seed, so the cards and their code have to be those that earlier
+releases wrote."""
 import hashlib
 import os
 import random
+import re
 import subprocess
 import time
 
-# The side of each icon, how many icons and cards, the seed, and a digest of all that's written.
+import printed
+
+# The side of each icon, how many icons and cards, the seed, the deck's code, and a digest of the
+# list and of the pages as the first release wrote them.
 RUNS = [
-    (8, 24, 18, 1, "dc586e215b57f9a0"),
-    (8, 24, 18, 2, "bf749d28d8d64ac0"),
-    (8, 24, 18, 3, "c449ba5ecd819cf2"),
-    (6, 12, 9, 1, "56ab6045ba572174"),
-    (6, 12, 9, 2, "67001b5d9f47975c"),
-    (6, 12, 9, 3, "d394cc6d5678a838"),
+    (8, 24, 18, 1, "6VFJJG", "dc586e215b57f9a0"),
+    (8, 24, 18, 2, "4U2WB4", "bf749d28d8d64ac0"),
+    (8, 24, 18, 3, "GSHM4G", "c449ba5ecd819cf2"),
+    (6, 12, 9, 1, "ZUZ9AX", "56ab6045ba572174"),
+    (6, 12, 9, 2, "TRWCAN", "67001b5d9f47975c"),
+    (6, 12, 9, 3, "FSS3NC", "d394cc6d5678a838"),
 ]
 
 
@@ -42,14 +47,22 @@ def write_icons(side, count):
         file.writelines(f"icon {number}:\n{rows}\n\n" for rows, number in icons.items())
 
 
-for side, count, cards, seed, expected in RUNS:
+def as_first_released(page):
+    """Takes out all that may differ from the first release's pages."""
+    page = re.sub(r'<text class="code"[^>]*>\w{6}</text>\n', "", page)
+    return re.sub(r'<p>Use only cards with the code <b class="code">\w{6}</b> on their frames.</p>\n', "", page)
+
+
+for side, count, cards, seed, code, expected in RUNS:
     write_icons(side, count)
     options = ["--cards", str(cards), "--seed", str(seed), "--out", "pages.html"]
     start = time.monotonic()
     summary = subprocess.check_output([os.environ["PROGRAM"], "icons.txt", *options])
     print(f"{count} icons on {cards} cards, seed {seed}: {time.monotonic() - start:.3f} s")
     with open("pages.html", "rb") as file:
-        assert hashlib.sha256(summary + file.read()).hexdigest()[:16] == expected
+        page = file.read().decode()
+    assert printed.read_code(page) == code
+    assert hashlib.sha256(summary + as_first_released(page).encode()).hexdigest()[:16] == expected
 
 # A device gets the same pages as a file, and then the summary.
 options[-1] = "/dev/stdout"
