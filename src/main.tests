@@ -301,3 +301,13 @@ test "two decks with the same list have different codes" with scenarios {
     expect codes[0] != codes[1]
   })
 }
+
+test "a demand before an extra colon isn't taken as part of the name" with scenarios {
+  message = "a demand here would be part of the name; put it all after the last colon, as in `Duck: expert unique`, or reword the name"
+  with_tool(() => {
+    expect run_on("Boat: hard: unique\n{boat}\nTree:\n{purple_tree}", "4")
+      == refusal(2, "line 1: {message}")
+    expect run_on("Boat:\n{boat}\nRoom 2: Tree: Easy unique:\n{purple_tree}", "4")
+      == refusal(2, "line 7: {message}")
+  })
+}
