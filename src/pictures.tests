@@ -1,3 +1,5 @@
+import ./demand { Grade }
+
 test "it reads names and colors, and skips comments and blank lines" {
   gallery = parse("\u{feff}# Flags\r\nOld flag:\r\n  .RO\r\n  YGB\r\n\r\nNight :\nPKK\nKKK")
   expect gallery.size == Grid { width: 3, height: 2 }
@@ -154,4 +156,34 @@ test "a comment that ends with a demand is only refused if a row comes next" {
   expect_refused("Boat:\n.K\nOO\n{comment}\n\nBO\nOB", 4, :hidden_name)
   expect parse("{comment}\nBoat:\n# Note: this is hard\n.K\nOO\n{comment}")
     == parse("Boat:\n.K\nOO")
+}
+
+table Word | text: Str | is_demand: Bool {
+  easy     | "easy"    | true
+  medium   | "MEDIUM"  | true
+  hard     | "Hard"    | true
+  expert   | "expert"  | true
+  only     | "uNique"  | true
+  hat      | "hat"     | false
+  longer   | "hardy"   | false
+  number   | "2"       | false
+}
+
+type Phrase = List<Word> where it.size <= 3
+type Phrases = List<Phrase> where it.size <= 3
+
+test "wherever a demand is written after a colon, it's obeyed or refused" (
+  first: Word,
+  after_colons: Phrases,
+  grade: Grade,
+) {
+  gap = each("", " ", " \t")
+  phrases = after_colons.map(words => words.map(word => word.text).join(" {gap}"))
+  name = first.text + phrases.map(phrase => "{gap}:{gap}{phrase}").join("")
+  text = "a:\nRR\nRR\n{name}: {grade.name}\nRG\nBY"
+  if after_colons.any(words => not words.is_empty() and words.all(word => word.is_demand)) {
+    expect parse(text) fails ParseError { line_number: 4, .. }
+  } else {
+    expect demands_in(text) == ["a=", "{name.trim()}={grade.name}"]
+  }
 }
