@@ -29,3 +29,8 @@ pub fn parse(text: Str) -> Demand? {
 
   wanted
 }
+
+// Says whether this was likely meant as a demand, even if `parse` wouldn't take it.
+pub fn resembles_one(text: Str) -> Bool {
+  not text.is_blank() and text.words().all(word => parse(word.lower_ascii()) is not none)
+}

@@ -25,6 +25,7 @@ pub table Problem | message: LogLine {
   bad_size        | "a picture has 2 to 8 rows and 2 to 8 columns"
   different_size  | "this picture isn't the same size as the first"
   bad_demand      | "after the colon, write one of easy, medium, hard or expert, or unique, or a grade and unique"
+  demand_in_name  | "a demand here would be part of the name; put it all after the last colon, as in `Duck: expert unique`, or reword the name"
   too_few_cards   | "this grade needs more --cards: 3 for medium, 4 for hard and 5 for expert"
   other_grade     | "this picture shares its stack with an earlier one, which demands another grade"
 }
@@ -73,6 +74,7 @@ fn split_drawings(text: Str) -> List<Drawing> {
       if after_colon is some(words) and demand.parse(words) is not none { hidden_name = line }
     } else if after_colon is some(words) {
       if name.is_blank() { fail line.error(:no_name) }
+      if name.split(':').list()[1..].any(demand.resembles_one) { fail line.error(:demand_in_name) }
       wanted = demand.parse(words) else fail line.error(:bad_demand)
       drawings.push(Drawing { name: Line { ..line, text: name.trim() }, demand: wanted, rows: [] })
       hidden_name = none

@@ -124,8 +124,9 @@ fn demands_in(text: Str) -> List<Text> {
   })
 }
 
-expect demands_in("Room 2: Boat: easy\nRG\nBY\nhard:unique  expert \nKK\nKR\nTree: hard:\nGG\nGK")
-  == ["Room 2: Boat=easy", "hard=expert unique", "Tree: hard="]
+expect demands_in(
+  "Room 2: Boat: easy\nRG\nBY\nhard:unique  expert \nKK\nKR\nTree: hard hat:\nGG\nGK"
+) == ["Room 2: Boat=easy", "hard=expert unique", "Tree: hard hat="]
 
 test "a demand holds for each turned copy, before it or after, but not for a mirror image" {
   expect demands_in("a:\nRG\nBY\nb: hard\nBR\nYG\nc: unique\nRG\nBY\nd: easy\nGR\nYB")
@@ -139,6 +140,7 @@ test "each mistake in a demand is reported with its line" {
     4,
     :bad_demand,
   )
+  expect_refused("Tree: hard:\nRR\nRR", 1, :demand_in_name)
   expect_refused(": hard\nRR\nRR", 1, :no_name)
   expect_refused("a: hard\nRR\nRR\na: hard\nGG\nGG", 4, :repeated_name)
   expect_refused("a:\nRG\nBY\nb: easy\nBR\nYG\nc:\nRG\nBY\nd: hard\nYB\nGR", 10, :other_grade)
