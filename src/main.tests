@@ -311,3 +311,27 @@ test "a demand before an extra colon isn't taken as part of the name" with scena
       == refusal(2, "line 7: {message}")
   })
 }
+
+test "a picture isn't lost under a comment with a colon" with scenarios {
+  with_tool(() => {
+    expect run_on("Boat:\n{boat}\n# Tree: Hard\n{purple_tree}", "4") == refusal(
+      2,
+      "line 7: a name can't begin with #, and a comment between two rows can't contain a colon; remove the # to begin a picture, or else remove the comment's colons",
+    )
+  })
+}
+
+test "other comments and colons are still accepted" with scenarios {
+  commented_boat = "# Source: the harbor gallery\n.KR.\n.KRR\n# the hull\nOOOO\nBOOB\n"
+  hat = ".YY.\nYYYY\nOOOO\nK..K\n"
+  with_tool(() => {
+    run = run_on("Boat:\n{commented_boat}\n# To do: a crane\nRoom 2: Hard hat: easy\n{hat}", "4")
+    expect run.exit_code == 0 and run.stdout == """
+         picture           grade   answer          mark
+      1  Room 2: Hard hat  easy    C7 on D2        unique
+      2  Boat              medium  B3 on C2 on D5  unique
+      In none of these answers: A
+
+      """
+  })
+}
