@@ -189,3 +189,42 @@ test "wherever a demand is written after a colon, it's obeyed or refused" (
     expect demands_in(text) == ["a=", "{name.trim()}={grade.name}"]
   }
 }
+
+table Aside | text: Str              | has_colon: Bool | ends_as_name: Bool {
+  blank     | " "                    | false           | false
+  plain     | "# Tree"               | false           | false
+  row       | "#RG"                  | false           | false
+  name      | "# Tree:"              | true            | true
+  demand    | "#2: Tree: hard"       | true            | true
+  capital   | "# Tree: Hard"         | true            | false
+  note      | "  # Note: see: above" | true            | false
+}
+
+type Gap = Int where 0 <= it <= 6
+type Asides = List<(Gap, Aside)> where it.size <= 4
+
+test "wherever comments are, they're skipped, or one that may hide a name is refused" (
+  asides: Asides,
+) {
+  lines = ["a:", "RG", "BY", "b: easy", "KK", "OP", ""]
+  is_row = [false, true, true, false, true, true, false]
+  var text = "", suspects = List<Int>()
+  for gap, next in lines {
+    for (_, aside) in asides.filter(((at, _)) => at == gap) {
+      text.add("{aside.text}\n")
+      is_between_rows = gap > 0 and is_row[gap - 1] and is_row[gap]
+      if (aside.has_colon and is_between_rows) or (aside.ends_as_name and is_row[gap]) {
+        suspects.push(text.count("\n"))
+      }
+    }
+
+    text.add("{next}\n")
+  }
+
+  gallery = parse(text) catch error {
+    expect suspects.has(error.line_number)
+    return
+  }
+
+  expect suspects.is_empty() and gallery == parse(lines.join("\n"))
+}
