@@ -35,7 +35,7 @@ Demands and ranges:
 - After the last colon of its name, a picture may demand a grade, `unique` or both. A grade demands a shortest answer of exactly two, three, four or five cards. `unique` is also met by "one answer, which also works turned".
 - If the deck that a request gives without its demands meets them all, that is the deck, with the same pages. Otherwise it's the one with the most unique answers, of those found that meet them all.
 - A range takes the lowest count that gives such a deck, with the pages and the list of that count alone, and then a line such as `Cards: 9`. Counts too small for a demanded grade are passed over.
-- These exit with 2 before any search, and give the line: an unknown or repeated word or two grades, a name that has only demand words after one of its own colons, a grade that needs more cards than are allowed, different grades on pictures that share a stack, and a comment that ends with a colon and a demand and has a row next.
+- These exit with 2 before any search, and give the line: an unknown or repeated word or two grades, a name that has only demand words after one of its own colons, a grade that needs more cards than are allowed, different grades on pictures that share a stack, a comment with a colon between two rows, and a comment that ends with a colon and a demand and has a row next.
 - If decks are found but none meets every demand, it exits with 1, writes nothing, and names each picture that the closest deck fails. That's the deck that satisfies the most pictures, at any count, and then has the most unique answers, and then the fewest cards. A turned copy counts as a picture, and is named too.
 
 Inks:

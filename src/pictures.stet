@@ -19,6 +19,7 @@ pub table Problem | message: LogLine {
   no_pictures     | "there are no pictures"
   no_name         | "a picture begins with its name and a colon, as in `Boat:`"
   hidden_name     | "a name can't begin with #, and a comment above a row can't end as a name does, with a colon and any demand"
+  split_rows      | "a name can't begin with #, and a comment between two rows can't contain a colon; remove the # to begin a picture, or else remove the comment's colons"
   repeated_name   | "an earlier picture has this name"
   unknown_color   | "a cell is one of R O Y G B P K, or a period for white"
   ragged          | "this row isn't as long as the picture's first"
@@ -64,22 +65,28 @@ fn Drawing.add_demand_to(self, edit pooled: Demand) {
 }
 
 fn split_drawings(text: Str) -> List<Drawing> {
-  // If a comment looks like a name, the rows under it may not belong to the picture above it.
-  var drawings = List<Drawing>(), hidden_name: Line? = none
+  // If a comment may be meant as a name, the rows under it may not belong to the picture above it.
+  var drawings = List<Drawing>(), error_if_row_follows: ParseError? = none
   for index, untrimmed in text.trim_prefix("\u{feff}").lines() {
     line = Line { number: index + 1, text: untrimmed.trim() }
     if line.text.is_empty() { continue }
     (name, after_colon) = line.text.cut_last(':')
     if line.text.starts_with("#") {
-      if after_colon is some(words) and demand.parse(words) is not none { hidden_name = line }
+      words = after_colon else continue
+      is_after_row = drawings.last() is some(drawing) and not drawing.rows.is_empty()
+
+      // Of several comments, one that ends as a name does is the likeliest to be the mistake.
+      if demand.parse(words) is not none or (is_after_row and error_if_row_follows is none) {
+        error_if_row_follows = line.error(if is_after_row { :split_rows } else { :hidden_name })
+      }
     } else if after_colon is some(words) {
       if name.is_blank() { fail line.error(:no_name) }
       if name.split(':').list()[1..].any(demand.resembles_one) { fail line.error(:demand_in_name) }
       wanted = demand.parse(words) else fail line.error(:bad_demand)
       drawings.push(Drawing { name: Line { ..line, text: name.trim() }, demand: wanted, rows: [] })
-      hidden_name = none
+      error_if_row_follows = none
     } else {
-      if hidden_name is some(comment) { fail comment.error(:hidden_name) }
+      if error_if_row_follows is some(error) { fail error }
       edit drawing = drawings.last() else fail line.error(:no_name)
       drawing.add_row(line)
     }

@@ -66,7 +66,7 @@ test "every picture is read in order, with each color where it was written" (
 }
 
 test "a picture whose name begins with # isn't joined to the one before it" {
-  expect_refused("Boat:\n.K\nOO\n\n#2 Fish:\nBO\nOB", 5, :hidden_name)
+  expect_refused("Boat:\n.K\nOO\n\n#2 Fish:\nBO\nOB", 5, :split_rows)
 }
 
 test "a row or a whole picture can be commented out" {
@@ -155,7 +155,8 @@ test "a grade that needs more cards is refused where it was written, and not at 
 
 test "a comment that ends with a demand is only refused if a row comes next" {
   comment = each("# Fish: hard", "#2: Fish:unique", "# Fish: unique easy")
-  expect_refused("Boat:\n.K\nOO\n{comment}\n\nBO\nOB", 4, :hidden_name)
+  expect_refused("Boat:\n.K\nOO\n{comment}\n\nBO\nOB", 4, :split_rows)
+  expect_refused("Boat:\n{comment}\n\nBO\nOB", 2, :hidden_name)
   expect parse("{comment}\nBoat:\n# Note: this is hard\n.K\nOO\n{comment}")
     == parse("Boat:\n.K\nOO")
 }
