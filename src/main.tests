@@ -335,3 +335,11 @@ test "other comments and colons are still accepted" with scenarios {
       """
   })
 }
+
+test "hidden squares can be told apart in an ink as gray as the shading" with scenarios {
+  with_tool(() => {
+    _ = list_with_inks("Boat:\n{boat}\nTree:\n{purple_tree}", "4", [("P", "#6f3fa8", "#aaaaaa")])
+    pages = read_file("old") else panic("no pages")
+    expect pages.count("<circle") == pages.count("fill-opacity") > 0
+  })
+}
