@@ -155,11 +155,26 @@ def true_mark(views, rows):
     return "unique" if count == 1 else "one answer, which also works turned"
 
 
+def dotted(figure):
+    """Returns the square of each dot. A dot is black and white, so it shows on any ink."""
+    side, squares, shapes = int(figure.find("svg/rect").get("width")), [], list(figure.find("svg"))
+    for dot in figure.iter("circle"):
+        assert (dot.get("fill"), dot.get("stroke")) == ("#000", "#fff")
+        y, x, radius, ring = (float(dot.get(name)) for name in ("cy", "cx", "r", "stroke-width"))
+        assert y % side == x % side == side / 2
+        assert side / 20 <= ring < radius and side / 5 <= radius + ring / 2 <= side / 3
+        row, column = int(y // side), int(x // side)
+        assert not any((shape.get("y"), shape.get("x")) == (str(row * side), str(column * side))
+                       for shape in shapes[shapes.index(dot):]), "a dot is painted over"
+        squares.append((row, column))
+    return sorted(squares)
+
+
 def check_figures(solution, views, rows):
-    """An answer draws each card as its label lays it, with the hidden squares shaded."""
+    """An answer draws each card as its label lays it, with the hidden squares shaded and dotted."""
     figures = re.findall(r"<figure>.*?</figure>", solution, re.S)
     *layers, target = map(ElementTree.fromstring, figures)
-    assert read_rows(target) == rows
+    assert read_rows(target) == rows and not dotted(target)
     covered = set()
     for figure in layers:
         view = views[figure.find("figcaption").text]
@@ -167,6 +182,7 @@ def check_figures(solution, views, rows):
         shaded = {tuple(int(rect.get(axis)) // int(rect.get("width")) for axis in "yx")
                   for rect in figure.iter("rect") if rect.get("fill-opacity")}
         assert shaded == covered & view.keys()
+        assert dotted(figure) == sorted(shaded)
         covered |= view.keys()
 
 
@@ -198,6 +214,8 @@ def check(pictures, cards, demands={}):
     challenges = re.findall(r'<div class="challenge">(.*?)</div>', page, re.S)
     solutions = re.findall(r'<div class="answer">(.*?)</div>', page, re.S)
     assert len(challenges) == len(solutions) == len(pictures)
+    before_answers, answers_head = page.split('<div class="answer">')[0].split("<h1>Answers</h1>")
+    assert "<circle" not in before_answers and " dot " in answers_head
     unprinted, listed = dict(pictures), []
     for number, (challenge, solution) in enumerate(zip(challenges, solutions), 1):
         title = re.search(rf"<h2>{number}\. (.*?)</h2>", challenge)
