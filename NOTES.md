@@ -11,11 +11,12 @@ None.
 5. The cards that I print, fold and cut are the ones that the answers were worked out for.
 6. If I demand a grade and get a deck, the answer has that many cards, and every shorter stack has been excluded. A search that stopped early doesn't count.
 7. A deck that misses any of my demands is never written.
-8. A request with no demand, no range and no `--ink` gives the same pages as before, apart from the deck's code and the words about it, as quickly.
+8. A request with no demand, no range and no `--ink` gives the same pages as before, apart from the deck's code, the dots on hidden squares and the words about them, as quickly.
 9. A letter has one ink everywhere in the file, so the cards match the challenges.
 10. Choosing inks never moves a window or changes a cell's letter.
 11. A request without `--ink` gives the same pages and list as it did before inks could be chosen, apart from those same additions, as quickly.
 12. Every card, the challenges and the answers in a file carry one code, and the same cards always get that code.
+13. A request that was accepted before decks had codes, and still is, gives the same windows, letters and list, as quickly.
 
 ## Other rules
 Decided by the owner:

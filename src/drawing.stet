@@ -24,7 +24,7 @@ pub fn cutout(piece: Card, index: CardIndex, code: Str, palette: Palette) -> Htm
     """
 }
 
-// Draws a small copy of some cells, with no frame. The hidden ones are shaded.
+// Draws a small copy of some cells, with no frame. The hidden ones are shaded and dotted.
 pub fn thumbnail(size: Grid, view: View, hidden: Cells, palette: Palette) -> Html {
   (width, height) = (cell_side(size) * size.width, cell_side(size) * size.height)
   """
@@ -90,6 +90,7 @@ fn cells(size: Grid, view: View, hidden: Cells, margin: Int, palette: Palette) -
         <rect x="{x}" y="{y}" width="{side}" height="{side}" fill="#aaaaaa" fill-opacity="0.8"/>
 
         """)
+      shapes.push(dot(x, y, side))
     }
 
     if not is_solid {
@@ -101,4 +102,13 @@ fn cells(size: Grid, view: View, hidden: Cells, margin: Int, palette: Palette) -
   })
 
   shapes
+}
+
+// Marks a square. It's black with a white ring, so that it shows on any ink.
+fn dot(x: Int, y: Int, side: Int) -> Html {
+  length = F64(side)
+  """
+    <circle cx="{F64(x) + length / 2.0}" cy="{F64(y) + length / 2.0}" r="{length / 4.0}" fill="#000" stroke="#fff" stroke-width="{length / 10.0}"/>
+
+    """
 }

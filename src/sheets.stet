@@ -40,7 +40,7 @@ const answers_heading = """
   <section>
   <h1>Answers</h1>
   <p>The top card comes first. Lay each card so that its label is upright on the top edge. The
-  shaded squares are hidden by nearer cards.</p>
+  shaded squares with a dot in the middle are hidden by nearer cards.</p>
 
   """
 

@@ -50,6 +50,7 @@ def write_icons(side, count):
 def as_first_released(page):
     """Takes out all that may differ from the first release's pages."""
     page = re.sub(r'<text class="code"[^>]*>\w{6}</text>\n', "", page)
+    page = re.sub(r"<circle [^>]*/>\n", "", page).replace(" with a dot in the middle", "")
     return re.sub(r'<p>Use only cards with the code <b class="code">\w{6}</b> on their frames.</p>\n', "", page)
 
 
