@@ -343,3 +343,16 @@ test "hidden squares can be told apart in an ink as gray as the shading" with sc
     expect pages.count("<circle") == pages.count("fill-opacity") > 0
   })
 }
+
+// A search would end with 1 for these pictures, so 3 shows that none was run.
+test "a missing folder is reported before the search, and after any other mistake" with scenarios {
+  with_tool(() => {
+    scenarios.write_file("dot", "Dot: expert\nRG\nBY\n")
+    expect run_command("dot --cards 5 --out missing/puzzle.html")
+      == refusal(3, "can't save the pages: \"missing/puzzle.html\": no such file or folder")
+    for mistake in ["typo -c 5", "gone -c 5", "dot -c 4", "dot -c 27", "dot -c 5 --ink P=brown"] {
+      run = run_command("{mistake} -o missing/puzzle.html")
+      expect run.exit_code == 2 and run == run_command("{mistake} -o old")
+    }
+  })
+}
