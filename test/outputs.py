@@ -1,11 +1,12 @@
 #!/usr/bin/env python3
 """Sends the pages to each kind of thing that --out can name, which a simulated disk doesn't have."""
+import itertools
 import os
 import subprocess
 
 
-def run(out, **options):
-    command = [os.environ["PROGRAM"], "flag.txt", "--cards", "2", "--out", out]
+def run(out, pictures="flag.txt", **options):
+    command = [os.environ["PROGRAM"], pictures, "--cards", "2", "--out", out]
     done = subprocess.run(command, capture_output=True, timeout=60, **options)
     return done.returncode, done.stdout, done.stderr
 
@@ -42,3 +43,31 @@ os.link("flag.txt", "hard")
 for name in "soft", "hard":
     assert run(name) == (2, b"", b"windowcards: --out would overwrite the pictures\n")
 assert read("flag.txt") == b"Flag:\nRG\nBY\n"
+
+# However its folder is reached, --out is refused before the search just if that isn't there. No
+# deck shows these pictures, so a run that searches exits with 1.
+with open("plains.txt", "w") as file:
+    file.writelines(f"{letter}:\n{letter * 2}\n{letter * 2}\n" for letter in "ROYGB")
+os.makedirs("top/here/here")
+os.symlink("here", "top/link")
+os.symlink("gone", "top/dangling")
+open("top/file", "w").close()
+steps = ["here", "gone", "link", "dangling", "file", "."]
+for first, second in itertools.product(steps, steps + [".."]):
+    folder = f"top/{first}/{second}"
+    for out in f"{folder}/pages.html", f"{os.getcwd()}/{folder}/pages.html", f"{folder}/":
+        code, listed, errors = run(out, "plains.txt")
+        if os.path.isdir(folder):
+            assert code == 1, (out, errors)
+        else:
+            assert (code, listed) == (3, b"") and out.encode() in errors, (out, errors)
+    if os.path.isdir(folder):
+        assert run(f"{folder}/pages.html") == (0, summary, b"")
+        assert read(f"{folder}/pages.html") == pages
+
+# Looking for the folder doesn't wait for a pipe's reader, or change a file or a link.
+os.symlink("pages.html", "latest")
+for out in "pipe", "/dev/null", "/dev/stdout", "latest", "new.html":
+    assert run(out, "plains.txt")[:2] == (1, b"")
+assert read("latest") == pages and not os.path.exists("new.html")
+assert run("latest") == (0, summary, b"") and os.path.islink("latest")
