@@ -56,4 +56,5 @@ The rest:
 - An oblong card can be flipped and given a half turn, but not a quarter turn.
 - Pictures that are the same apart from a turn share one stack, and so one grade. A demand on one holds for them all.
 - Challenges are numbered from the fewest cards to the most, and otherwise in the order of the file.
+- If the folder in `--out` is missing, or is a file, that exits with 3 before any search, and gives the path. Mistakes in the options or the pictures come first, apart from a shared ink, which takes a search to judge. Any other failure to save may come after the search.
 - Two pictures can't have the same name, and the output can't be the file of pictures.

@@ -43,6 +43,10 @@ fn main() -> u8 {
     }
   }
 
+  // It only searches once it has looked for the folder that it will save in.
+  claim before designer.design_fewest(_, _, _) { check_folder returned _ }
+  claim before save_pages(out, _, _) { check_folder(out) returned _ }
+
   // All that it writes is the designer's puzzle, and never over the pictures.
   claim never uses files except [files.read, save_pages]
   claim before save_pages(_, saved, _) {
@@ -81,6 +85,8 @@ fn main() -> u8 {
     return io.report(2, "windowcards: --out would overwrite the pictures")
   }
 
+  check_folder(out) catch e { return report_lost_output(e) }
+
   settings = Settings { cards: options.cards.lowest, seed: options.seed }.lengthened(options.effort)
   puzzle = designer.design_fewest(gallery, settings, options.cards.highest)
     else return io.report(1, "windowcards: no deck was found; try more --cards, or more --effort")
@@ -101,6 +107,18 @@ fn main() -> u8 {
   Console.print(summary(puzzle))
   if options.cards.is_range { Console.print("Cards: {puzzle.deck.size}") }
   0
+}
+
+// Fails if the folder that's to hold the pages isn't there. Any other trouble is left to the save,
+// since a pipe or a device may work though its folder can't be opened.
+fn check_folder(out: Path) {
+  // The limits only let the program see `out`, and this is the one way to ask about its folder.
+  if FileInfo.open_parent(out, :read) is :failed(reason) and reason is :missing | :not_folder {
+    fail io.error(out, reason)
+  }
+
+  // With a slash at its end, the whole path names a folder.
+  if out.display().ends_with("/") and io.stat(out) is none { fail io.error(out, :missing) }
 }
 
 fn save_pages(out: Path, puzzle: Puzzle, palette: Palette) {

@@ -55,15 +55,17 @@ open("top/file", "w").close()
 steps = ["here", "gone", "link", "dangling", "file", "."]
 for first, second in itertools.product(steps, steps + [".."]):
     folder = f"top/{first}/{second}"
-    for out in f"{folder}/pages.html", f"{os.getcwd()}/{folder}/pages.html", f"{folder}/":
-        code, listed, errors = run(out, "plains.txt")
-        if os.path.isdir(folder):
-            assert code == 1, (out, errors)
-        else:
-            assert (code, listed) == (3, b"") and out.encode() in errors, (out, errors)
+    outs = [f"{folder}/out.html", f"{os.getcwd()}/{folder}/out.html"]
     if os.path.isdir(folder):
-        assert run(f"{folder}/pages.html") == (0, summary, b"")
-        assert read(f"{folder}/pages.html") == pages
+        for out in outs:
+            assert run(out, "plains.txt")[0] == 1, out
+            assert run(out) == (0, summary, b"") and read(out) == pages, out
+            os.remove(out)
+    else:
+        for out in outs + [f"{folder}/"]:
+            code, listed, errors = run(out, "plains.txt")
+            shown = out.replace("/./", "/")  # Errors leave out a step that goes nowhere.
+            assert (code, listed) == (3, b"") and shown.encode() in errors, (out, errors)
 
 # Looking for the folder doesn't wait for a pipe's reader, or change a file or a link.
 os.symlink("pages.html", "latest")
