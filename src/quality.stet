@@ -1,4 +1,4 @@
-// The rules in NOTES.md about what the designer may hand over. They're checked on the finished
+// The rules in README.md about what the designer may hand over. They're checked on the finished
 // cards, and share no arithmetic with the designer, so that a slip there can't change them too.
 import ./card { Card }
 import ./grid { Grid }
