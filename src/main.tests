@@ -295,12 +295,71 @@ test "two decks with the same list have different codes" with scenarios {
     for words in ["", "unique"] {
       expect run_on("Boat: easy\n{boat}\nTree: {words}\n{purple_tree}", "4")
         == CommandResult { stdout: list }
-      codes.push(sheets.code_in(read_file("old") else panic("no pages")))
+      codes.push(saved_code())
     }
 
     expect codes[0] != codes[1]
   })
 }
+
+// Staff reprint lost cards, so these lists and codes have to be the same in every release.
+test "a seed and an effort give the deck that they always have" with scenarios {
+  set_time_limit(120s)
+  text =
+    "Boat:\n{boat}\nSinking: medium\nBO..\nOOKK\nOORR\nBOR.\n\nReturning:\n.RK.\nRRK.\nOOOO\nBOOB\n"
+  with_tool(() => {
+    expect run_on(text, "5", "--seed 7 --effort 2") == CommandResult {
+      stdout: """
+           picture    grade   answer                      mark
+        1  Boat       medium  D4 on A8 on C6              unique
+        2  Sinking    medium  D1 on A5 on C7              unique
+        3  Returning  expert  A3 on E5 on B1 on D7 on C4  unique
+
+        """,
+    }
+
+    expect saved_code() == "J877EF"
+  })
+}
+
+test "a byte-order mark, CR LF and spaced rows give the deck that they always have" with scenarios {
+  old_flag = "Old flag :\r\n  KRRRY\r\n\r\n  KRYRR\r\n\r\n  K..GG\r\n"
+  train = "Train:\r\n  Y..BB\r\n  RRRBB\r\n  .K.K."
+  with_tool(() => {
+    expect run_on("\u{feff}{old_flag}\r\n{train}", "3", "--seed 2") == CommandResult {
+      stdout: """
+           picture   grade   answer          mark
+        1  Old flag  easy    B3 on A5        unique
+        2  Train     medium  C3 on B7 on A1  unique
+
+        """,
+    }
+
+    expect saved_code() == "XPC3M6"
+  })
+}
+
+// In these inks, B8 on A2 shows Three as well.
+test "a shared ink may make a challenge with several answers easier than its grade" with scenarios {
+  set_time_limit(120s)
+  text = "One:\nKR\nGR\n\nTwo:\nRK\nGK\n\nThree:\nRG\nGK\n\nFour:\nGG\nGG\n"
+  with_tool(() => {
+    expect run_on(text, "5", "--ink G=#d92b2b") == CommandResult {
+      stdout: """
+           picture  grade   answer          mark
+        1  One      easy    B6 on E3        several answers
+        2  Two      easy    C5 on B8        unique
+        3  Three    medium  D8 on A2 on C3  several answers
+        4  Four     medium  D4 on B4 on A6  several answers
+
+        """,
+    }
+
+    expect saved_code() == "KKSSRN"
+  })
+}
+
+fn saved_code() -> Text { sheets.code_in(read_file("old") else panic("no pages")) }
 
 test "a demand before an extra colon isn't taken as part of the name" with scenarios {
   message = "a demand here would be part of the name; put it all after the last colon, as in `Duck: expert unique`, or reword the name"
@@ -317,6 +376,21 @@ test "a picture isn't lost under a comment with a colon" with scenarios {
     expect run_on("Boat:\n{boat}\n# Tree: Hard\n{purple_tree}", "4") == refusal(
       2,
       "line 7: a name can't begin with #, and a comment between two rows can't contain a colon; remove the # to begin a picture, or else remove the comment's colons",
+    )
+  })
+}
+
+test "of several comments above a row, the one that ends as a name does is blamed" with scenarios {
+  between_rows = "# Source: the park\n# Tree: hard\n# To do: a crane\n"
+  under_name = "Tree:\n# Source: the park\n# Oak: easy\n"
+  with_tool(() => {
+    expect run_on("Boat:\n{boat}\n{between_rows}{purple_tree}", "4") == refusal(
+      2,
+      "line 8: a name can't begin with #, and a comment between two rows can't contain a colon; remove the # to begin a picture, or else remove the comment's colons",
+    )
+    expect run_on("Boat:\n{boat}\n{under_name}{purple_tree}", "4") == refusal(
+      2,
+      "line 9: a name can't begin with #, and a comment above a row can't end as a name does, with a colon and any demand",
     )
   })
 }
