@@ -5,11 +5,12 @@ import random
 import ./anneal
 import ./card { Card }
 import ./census { Weight }
-import ./challenge { Challenge }
+import ./challenge
 import ./demand { Demand }
 import ./draft { Depth, Goal, max_depth }
 import ./grid { Grid }
 import ./pictures { Gallery }
+import ./puzzle { Puzzle }
 import ./quality
 import ./rivals
 import ./stack { CardCount, Stack }
@@ -25,36 +26,6 @@ pub data Settings {
 
 pub fn Settings.lengthened(self, times: Size) -> Settings {
   Settings { ..self, passes: @passes * times, changes: @changes * times }
-}
-
-pub type Puzzle {
-  pub readonly size: Grid,
-  pub readonly deck: List<Card>,
-  pub readonly challenges: List<Challenge>,
-}
-  // The cards that are printed are the ones that the answers and marks were worked out for.
-  claim every made in @challenges { made.is_true_of(@deck, @size) }
-  claim stack.all_have_size(@deck, @size)
-  claim every i in 1..@challenges.size {
-    @challenges[i - 1].answer.size <= @challenges[i].answer.size
-  }
-
-// Puts the challenges in order, from the easiest.
-pub fn Puzzle.new(size: Grid, take deck: List<Card>, take challenges: List<Challenge>) -> Puzzle {
-  proved require stack.all_have_size(deck, size),
-    every made in challenges { made.is_true_of(deck, size) }
-  claim result.deck == old deck, is_permutation(result.challenges, old challenges)
-
-  challenges.sort_by(made => made.answer.size)
-  Puzzle { size, deck, challenges }
-}
-
-spec fn Puzzle.has_every_picture(self, gallery: Gallery) -> Bool {
-  @size == gallery.size
-    and @challenges.size == gallery.pictures.size
-    and every picture in gallery.pictures {
-      any made in @challenges { made.picture == picture }
-    }
 }
 
 // Tries each number of cards from `settings.cards` up, and returns the first puzzle that meets
@@ -100,9 +71,6 @@ pub fn design(gallery: Gallery, settings: Settings) -> Puzzle? {
 
 // Whether a search heeds the demands. Its puzzles are judged against them either way.
 type Aim = usual | demands
-
-// Demands come before unique answers.
-fn Puzzle.rank(self) -> (Int, Int) { (-@misses().size, @unrivaled_count()) }
 
 // Tries deep stacks first, and returns the puzzles in that order, as far as the first perfect one.
 fn search(gallery: Gallery, settings: Settings, aim: Aim) -> List<Puzzle> {
@@ -152,18 +120,6 @@ fn Contest.puzzles(take self) -> List<Puzzle> {
   @entries[..@turns].filter_map(entry => entry.puzzle)
 }
 
-// Returns the cards that no printed answer uses, which can only mislead.
-pub fn Puzzle.spare_cards(self) -> List<Int> {
-  used = Set.of(@challenges.flat_map(made => made.answer.map(layer => Int(layer.card))))
-  List.filled_by(@deck.size, index => index).filter(index => not used.has(index))
-}
-
-// Returns the challenges that aren't what was demanded.
-pub fn Puzzle.misses(self) -> List<Challenge> { @challenges.filter(made => not made.meets_demand) }
-
-// Counts the challenges that have as few answers as their pictures allow.
-fn Puzzle.unrivaled_count(self) -> Int { @challenges.count(made => made.uniqueness.is_unrivaled()) }
-
 fn attempt(gallery: Gallery, settings: Settings, aim: Aim, turn: Size) -> Puzzle? {
   claim if result is some(puzzle) { puzzle.has_every_picture(gallery) }
   claim if result is some(puzzle) {
@@ -187,29 +143,11 @@ fn attempt(gallery: Gallery, settings: Settings, aim: Aim, turn: Size) -> Puzzle
   }
 
   answers = sketch.goals.map(goal => answer_for(deck, gallery.size, goal))
-  judged(
+  Puzzle.judged(
     gallery,
     deck,
     sources.map(source => stack.turned(answers[source.original], source.quarters)),
   )
-}
-
-// Marks each picture's answer, and holds it to the picture's demand.
-fn judged(gallery: Gallery, deck: List<Card>, answers: [Stack]) -> Puzzle {
-  require deck.all(piece => piece.size == gallery.size), answers.size == gallery.pictures.size
-  claim result.deck == deck, result.has_every_picture(gallery)
-
-  var challenges = List<Challenge>()
-  for i, picture in gallery.pictures {
-    invariant challenges.size == i
-    invariant every k in 0..i {
-      challenges[k].picture == gallery.pictures[k] and challenges[k].is_true_of(deck, gallery.size)
-    }
-
-    challenges.push(Challenge.new(deck, gallery.size, picture, answers[i]))
-  }
-
-  Puzzle.new(gallery.size, deck, challenges)
 }
 
 fn answer_for(deck: [Card], size: Grid, goal: Goal) -> Stack {

@@ -1,9 +1,7 @@
 import ./demand { Grade }
-import ./model { small_card, small_paint, two_by_two }
-import ./pictures { Picture }
+import ./model
 import ./plain/designer as plain
 import ./sheets
-import ./stack { Layer, Stack }
 
 fn quick(cards: CardCount, seed: Int = 1) -> Settings {
   Settings { cards, seed, attempts: 3, passes: 30, changes: 500 }
@@ -108,7 +106,7 @@ test "attempts count in turn up to the first perfect one, in whatever order they
 ) {
   gallery = model.noise(Grid { width: 4, height: 4 }, 1, 0)
   puzzle = attempt(gallery, Settings { cards: 2, passes: 4 }, :usual, 0) else panic("no deck")
-  worse = Puzzle { ..puzzle, challenges: [] }
+  worse = Puzzle.new(puzzle.size, puzzle.deck, [])
   var outcomes: List<Puzzle?> = [none, worse, puzzle, none, puzzle, worse]
   var order = [0, 1, 2, 3, 4, 5], rng = random.new(seed)
   rng.shuffle(edit order)
@@ -127,20 +125,6 @@ test "a turned copy shares its picture's stack even where a shorter one turns up
   answers = Map.of(puzzle.challenges, made => (made.picture.name, made.answer))
   expect answers.get("b turned") == stack.turned(answers.get("b") else [], 1)
   expect answers.get("c turned") == stack.turned(answers.get("c") else [], 2)
-}
-
-test "challenges go from the fewest cards to the most, and otherwise keep their order" {
-  deck = [small_card("RG  ", "KK  "), small_card("YYB.", "PPPP"), small_card("O   ", "O   ")]
-  (a1, a5, b1) =
-    (Layer { card: 0, pose: 0 }, Layer { card: 0, pose: 4 }, Layer { card: 1, pose: 0 })
-  answers: [(Str, Stack)] = [("RGB.", [a1, b1]), ("YYB.", [b1]), ("KKB.", [a5, b1])]
-  challenges = answers.map(((name, answer)) => {
-    Challenge.new(deck, two_by_two, Picture { name, paint: small_paint(name) }, answer)
-  })
-
-  puzzle = Puzzle.new(two_by_two, copy deck[..], challenges)
-  expect puzzle.challenges.map(made => made.picture.name) == ["YYB.", "RGB.", "KKB."]
-  expect puzzle.spare_cards() == [2]
 }
 
 test "a range passes over the counts that are too small for a grade" {

@@ -2,11 +2,11 @@
 // may show a picture, so this judges the puzzle again as it will look.
 import ./card { Card }
 import ./challenge { Challenge }
-import ./designer { Puzzle }
 import ./grid { Grid }
 import ./inks { Palette }
 import ./paint { Color, Paint }
 import ./pictures { Picture }
+import ./puzzle { Puzzle }
 import ./stack { Layer, Stack, after_turning, color_seen, is_answer, without_hidden }
 
 part proofs/lookalikes

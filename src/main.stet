@@ -4,10 +4,11 @@ import io
 import unicode
 import ./challenge { Challenge }
 import ./counts { Counts }
-import ./designer { Puzzle, Settings }
+import ./designer { Settings }
 import ./inks { Choices, Palette }
 import ./lookalikes
 import ./pictures
+import ./puzzle { Puzzle }
 import ./sheets
 import ./stack
 

@@ -3,10 +3,10 @@ import markup
 import ./card { View }
 import ./challenge { Challenge }
 import ./deck_code
-import ./designer { Puzzle }
 import ./drawing
 import ./grid { Cells, Grid }
 import ./inks { Palette }
+import ./puzzle { Puzzle }
 
 const style: Html = embed "style.html"
 

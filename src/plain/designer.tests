@@ -4,11 +4,12 @@
 import parallel
 import random
 import ./anneal
-import ../designer { Puzzle, Settings }
 import ../challenge { Challenge }
+import ../designer { Settings }
 import ../draft { Depth, max_depth }
 import ../paint { Paint }
 import ../pictures { Gallery, Picture }
+import ../puzzle { Puzzle }
 import ./rivals
 import ../stack
 
