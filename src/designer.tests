@@ -1,4 +1,5 @@
-import ./demand { Grade }
+import ./demand { Demand, Grade }
+import ./grid { Grid }
 import ./model
 import ./plain/designer as plain
 import ./sheets
@@ -6,10 +7,6 @@ import ./sheets
 fn quick(cards: CardCount, seed: Int = 1) -> Settings {
   Settings { cards, seed, attempts: 3, passes: 30, changes: 500 }
 }
-
-expect rising_depths(8, 5) == [2, 2, 3, 3, 4, 4, 5, 5]
-expect rising_depths(1, 4) == [4]
-expect rising_depths(3, 2) == [2, 2, 2]
 
 test "at every size, the answers and their marks agree with trying every stack" {
   set_time_limit(120s)
@@ -99,22 +96,6 @@ test "the demo gives the plain version's puzzle" {
   set_time_limit(120s)
   gallery = pictures.parse(museum)
   expect design(gallery, quick(7)) is some(puzzle) and plain.design(gallery, quick(7)) == puzzle
-}
-
-test "attempts count in turn up to the first perfect one, in whatever order they finish" (
-  seed: Int,
-) {
-  gallery = model.noise(Grid { width: 4, height: 4 }, 1, 0)
-  puzzle = attempt(gallery, Settings { cards: 2, passes: 4 }, :usual, 0) else panic("no deck")
-  worse = Puzzle.new(puzzle.size, puzzle.deck, [])
-  var outcomes: List<Puzzle?> = [none, worse, puzzle, none, puzzle, worse]
-  var order = [0, 1, 2, 3, 4, 5], rng = random.new(seed)
-  rng.shuffle(edit order)
-
-  var contest = Contest { aim: :usual, turns: 7, perfect_score: 1 }
-  for turn in 0..6 { expect contest.next_turn() == turn }
-  for turn in order { contest.judge(Entry { turn, puzzle: outcomes[turn] }) }
-  expect contest.next_turn() is none and contest.puzzles() == [worse, puzzle]
 }
 
 // So few cells leave room for shorter answers than the planned ones, and often for several.

@@ -4,11 +4,12 @@ import io
 import unicode
 import ./challenge { Challenge }
 import ./counts { Counts }
-import ./designer { Settings }
+import ./designer
 import ./inks { Choices, Palette }
 import ./lookalikes
 import ./pictures
 import ./puzzle { Puzzle }
+import ./settings { Settings }
 import ./sheets
 import ./stack
 

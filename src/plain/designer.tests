@@ -5,12 +5,12 @@ import parallel
 import random
 import ./anneal
 import ../challenge { Challenge }
-import ../designer { Settings }
 import ../draft { Depth, max_depth }
 import ../paint { Paint }
 import ../pictures { Gallery, Picture }
 import ../puzzle { Puzzle }
 import ./rivals
+import ../settings { Settings }
 import ../stack
 
 // The deck without demands is kept if it meets them. Otherwise it's the first of all those found
