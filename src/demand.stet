@@ -14,6 +14,12 @@ pub fn Demand.fits_on(self, cards: Int) -> Bool {
   if @grade is some(grade) { grade.cards <= cards } else { true }
 }
 
+// Returns what the two demand together, or none if they name different grades.
+pub fn Demand.combined(self, other: Demand) -> Demand? {
+  if @grade is some(ours) and other.grade is some(theirs) and ours != theirs { return none }
+  Demand { grade: @grade else other.grade, is_unique: @is_unique or other.is_unique }
+}
+
 // Reads at most one grade and at most one `unique`, in either order.
 pub fn parse(text: Str) -> Demand? {
   var wanted = Demand {}

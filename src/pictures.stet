@@ -34,80 +34,114 @@ pub table Problem | message: LogLine {
 pub data ParseError { line_number: Int, problem: Problem }
 
 type Line { number: Int, text: Str }
-type Drawing { name: Line, demand: Demand, rows: List<List<Color>> }
+
+// One picture's part of the file, as it's written.
+type Section { name: Line, demand: Demand, rows: List<List<Color>> = [] }
 
 // Each picture comes back with the demands of all those that share its stack.
 pub fn parse(text: Str, most_cards: CardCount = max_cards) -> Gallery {
-  drawings = split_drawings(text)
-  first = drawings.first() else fail ParseError { line_number: 1, problem: :no_pictures }
+  sections = read_sections(text)
+  first = sections.first() else fail ParseError { line_number: 1, problem: :no_pictures }
   size = first.measure()
-  var pictures = List<Picture>(), names = Set<Text>()
-  for drawing in drawings {
-    if drawing.measure() != size { fail drawing.name.error(:different_size) }
-    if names.has(drawing.name.text) { fail drawing.name.error(:repeated_name) }
-    if not drawing.demand.fits_on(most_cards) { fail drawing.name.error(:too_few_cards) }
-    names.add(drawing.name.text)
-    pictures.push(Picture { name: drawing.name.text, paint: drawing.paint() })
+  var names = Set<Text>()
+  for section in sections {
+    if section.measure() != size { fail section.name.error(:different_size) }
+    if names.has(section.name.text) { fail section.name.error(:repeated_name) }
+    if not section.demand.fits_on(most_cards) { fail section.name.error(:too_few_cards) }
+    names.add(section.name.text)
   }
 
-  (originals, sources) = merge_turned_copies(Gallery { size, pictures })
-  var demands = List.filled(originals.pictures.size, Demand {})
-  for i, drawing in drawings { drawing.add_demand_to(edit demands[sources[i].original]) }
-  for i, source in sources { pictures[i].demand = demands[source.original] }
+  paints = sections.map(section => section.paint())
+  demands = shared_demands(sections, sources_of(size, paints))
+  pictures = List.filled_by(sections.size, i => {
+    Picture { name: sections[i].name.text, paint: paints[i], demand: demands[i] }
+  })
+
   Gallery { size, pictures }
 }
 
-fn Drawing.add_demand_to(self, edit pooled: Demand) {
-  if @demand.is_unique { pooled.is_unique = true }
-  grade = @demand.grade else return
-  if pooled.grade is some(earlier) and earlier != grade { fail @name.error(:other_grade) }
-  pooled.grade = grade
+// Returns, for each section, all that's demanded by those that have the same original.
+fn shared_demands(sections: [Section], sources: [Source]) -> List<Demand> {
+  var by_original = List.filled(sections.size, Demand {})
+  for i, section in sections {
+    edit pooled = by_original[sources[i].original]
+    pooled = pooled.combined(section.demand) else fail section.name.error(:other_grade)
+  }
+
+  sources.map(source => by_original[source.original])
 }
 
-fn split_drawings(text: Str) -> List<Drawing> {
-  // If a comment may be meant as a name, the rows under it may not belong to the picture above it.
-  var drawings = List<Drawing>(), error_if_row_follows: ParseError? = none
+fn read_sections(text: Str) -> List<Section> {
+  var sections = List<Section>()
+  var comments = List<Line>()  // those since the last name or row
   for index, untrimmed in text.trim_prefix("\u{feff}").lines() {
     line = Line { number: index + 1, text: untrimmed.trim() }
     if line.text.is_empty() { continue }
-    (name, after_colon) = line.text.cut_last(':')
     if line.text.starts_with("#") {
-      words = after_colon else continue
-      is_after_row = drawings.last() is some(drawing) and not drawing.rows.is_empty()
-
-      // Of several comments, one that ends as a name does is the likeliest to be the mistake.
-      if demand.parse(words) is not none or (is_after_row and error_if_row_follows is none) {
-        error_if_row_follows = line.error(if is_after_row { :split_rows } else { :hidden_name })
-      }
-    } else if after_colon is some(words) {
-      if name.is_blank() { fail line.error(:no_name) }
-      if name.split(':').list()[1..].any(demand.resembles_one) { fail line.error(:demand_in_name) }
-      wanted = demand.parse(words) else fail line.error(:bad_demand)
-      drawings.push(Drawing { name: Line { ..line, text: name.trim() }, demand: wanted, rows: [] })
-      error_if_row_follows = none
-    } else {
-      if error_if_row_follows is some(error) { fail error }
-      edit drawing = drawings.last() else fail line.error(:no_name)
-      drawing.add_row(line)
+      comments.push(line)
+      continue
     }
+
+    if line.text.cut_last(':') is (name, some(words)) {
+      sections.push(Section.new(Line { ..line, text: name.trim() }, words))
+    } else {
+      is_between_rows = sections.last() is some(above) and not above.rows.is_empty()
+      check_comments_above_row(comments, is_between_rows)
+      edit section = sections.last() else fail line.error(:no_name)
+      section.add_row(line)
+    }
+
+    comments.clear()
   }
 
-  drawings
+  sections
 }
 
-fn Drawing.add_row(edit self, line: Line) {
+// Refuses a comment that may be meant as a name, since the row under it would silently join the
+// picture above.
+fn check_comments_above_row(comments: [Line], is_between_rows: Bool) {
+  if is_between_rows {
+    if comments.any(has_colon) { fail likeliest_name(comments).error(:split_rows) }
+  } else {
+    if comments.any(ends_as_name) { fail likeliest_name(comments).error(:hidden_name) }
+  }
+}
+
+// Chooses which of several comments to blame.
+fn likeliest_name(comments: [Line]) -> Line {
+  comments.last_where(ends_as_name)
+    else comments.first_where(has_colon)
+    else panic("no comment has a colon")
+}
+
+fn has_colon(line: Line) -> Bool { line.text.has(':') }
+
+// A name's line ends with a colon, or with a colon and a demand.
+fn ends_as_name(line: Line) -> Bool {
+  line.text.cut_last(':') is (_, some(words)) and demand.parse(words) is not none
+}
+
+// `words` is what follows the name's last colon.
+fn Section.new(name: Line, words: Str) -> Section {
+  if name.text.is_blank() { fail name.error(:no_name) }
+  if name.text.split(':').list()[1..].any(demand.resembles_one) { fail name.error(:demand_in_name) }
+  wanted = demand.parse(words) else fail name.error(:bad_demand)
+  Section { name, demand: wanted }
+}
+
+fn Section.add_row(edit self, line: Line) {
   row = line.text.bytes.map(letter => paint.color_for(letter) else fail line.error(:unknown_color))
   if @rows.first() is some(first) and first.size != row.size { fail line.error(:ragged) }
   @rows.push(row)
 }
 
-fn Drawing.measure(self) -> Grid {
+fn Section.measure(self) -> Grid {
   height = Side.of(@rows.size) else fail @name.error(:bad_size)
   width = Side.of(@rows[0].size) else fail @name.error(:bad_size)
   Grid { width, height }
 }
 
-fn Drawing.paint(self) -> Paint {
+fn Section.paint(self) -> Paint {
   var painted = Paint {}
   for row, colors in @rows {
     for column, color in colors { painted.set(grid.cell_at(row, column), color) }
@@ -118,25 +152,36 @@ fn Drawing.paint(self) -> Paint {
 
 fn Line.error(self, problem: Problem) -> ParseError { ParseError { line_number: @number, problem } }
 
+// A picture is one of the originals, after some quarter turns. The originals are numbered in order.
 pub data Source { original: Size, quarters: Size }
 
 // If one picture is another one turned, as with arrows, each one's stack would be a rival for the
 // other. So they share a plan. Returns the pictures that need a plan, and each picture's source.
 pub fn merge_turned_copies(gallery: Gallery) -> (Gallery, List<Source>) {
-  var originals = List<Picture>(), known = Map<Paint, Source>(), sources = List<Source>()
-  for picture in gallery.pictures {
-    if not known.has(picture.paint) {
-      for quarters in reverse 0..4 {
-        if not gallery.size.allows(quarters) { continue }
-        turned = picture.paint.placed(gallery.size, quarters)
-        known[turned] = Source { original: originals.size, quarters }
-      }
-
-      originals.push(picture)
-    }
-
-    sources.push(known.get(picture.paint) else panic("a picture has no source"))
+  sources = sources_of(gallery.size, gallery.pictures.map(picture => picture.paint))
+  var originals = List<Picture>()
+  for i, source in sources {
+    if source.original == originals.size { originals.push(gallery.pictures[i]) }
   }
 
   (Gallery { size: gallery.size, pictures: originals }, sources)
+}
+
+// A picture is an original unless it's a turn of an earlier one.
+fn sources_of(size: Grid, paints: [Paint]) -> List<Source> {
+  var known = Map<Paint, Source>(), sources = List<Source>(), original_count = 0
+  for painted in paints {
+    if not known.has(painted) {
+      for quarters in reverse 0..4 {
+        if not size.allows(quarters) { continue }
+        known[painted.placed(size, quarters)] = Source { original: original_count, quarters }
+      }
+
+      original_count += 1
+    }
+
+    sources.push(known.get(painted) else panic("a picture has no source"))
+  }
+
+  sources
 }

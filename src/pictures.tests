@@ -22,6 +22,7 @@ test "each mistake is reported with its line" {
   expect_refused("# nothing", 1, :no_pictures)
   expect_refused("\nRR\nRR", 2, :no_name)
   expect_refused(" :\nRR\nRR", 1, :no_name)
+  expect_refused("\u{a0}:\nRR\nRR", 1, :no_name)
   expect_refused("a:\nRR\nRR\na:\nGG\nGG", 4, :repeated_name)
   expect_refused("a:\nRR\nRé", 3, :unknown_color)
   expect_refused("a:\nRR\nRRR", 3, :ragged)
@@ -159,6 +160,13 @@ test "a comment that ends with a demand is only refused if a row comes next" {
   expect_refused("Boat:\n{comment}\n\nBO\nOB", 2, :hidden_name)
   expect parse("{comment}\nBoat:\n# Note: this is hard\n.K\nOO\n{comment}")
     == parse("Boat:\n.K\nOO")
+}
+
+test "the last comment that ends as a name does is blamed, or else the first with a colon" {
+  expect_refused("a:\nRG\n# b:\n# c: easy\n# To do: d\nBY", 4, :split_rows)
+  expect_refused("a:\nRG\n# b\n# Note: c\n# To do: d\nBY", 4, :split_rows)
+  expect_refused("a:\n# b:\n# c: easy\n# To do: d\nRG\nBY", 3, :hidden_name)
+  expect_refused("# a:\nRG\nBY", 1, :hidden_name)
 }
 
 table Word | text: Str | is_demand: Bool {
