@@ -3,13 +3,12 @@
 to reprint a lost card from its seed, so the cards and their code have to be those that earlier
 releases wrote."""
 import hashlib
-import os
 import random
 import re
-import subprocess
 import time
 
 import printed
+from harness import design
 
 # The side of each icon, how many icons and cards, the seed, the deck's code, and a digest of the
 # list and of the pages as the first release wrote them.
@@ -36,15 +35,14 @@ def icon(rng, side):
     if rng.random() < 0.4:
         for row in rows:
             row[side // 2:] = row[:side // 2][::-1]
-    return "\n".join(map("".join, rows))
+    return " ".join(map("".join, rows))
 
 
-def write_icons(side, count):
-    rng, icons = random.Random(100 + side), {}
-    while len(icons) < count:
-        icons.setdefault(icon(rng, side), len(icons))
-    with open("icons.txt", "w") as file:
-        file.writelines(f"icon {number}:\n{rows}\n\n" for rows, number in icons.items())
+def icons(side, count):
+    rng, numbers = random.Random(100 + side), {}
+    while len(numbers) < count:
+        numbers.setdefault(icon(rng, side), len(numbers))
+    return {f"icon {number}": rows for rows, number in numbers.items()}
 
 
 def as_first_released(page):
@@ -55,17 +53,10 @@ def as_first_released(page):
 
 
 for side, count, cards, seed, code, expected in RUNS:
-    write_icons(side, count)
-    options = ["--cards", str(cards), "--seed", str(seed), "--out", "pages.html"]
+    pictures = icons(side, count)
     start = time.monotonic()
-    summary = subprocess.check_output([os.environ["PROGRAM"], "icons.txt", *options])
+    done = design(pictures, cards, options=["--seed", str(seed)])
     print(f"{count} icons on {cards} cards, seed {seed}: {time.monotonic() - start:.3f} s")
-    with open("pages.html", "rb") as file:
-        page = file.read().decode()
-    assert printed.read_code(page) == code
-    assert hashlib.sha256(summary + as_first_released(page).encode()).hexdigest()[:16] == expected
-
-# A device gets the same pages as a file, and then the summary.
-options[-1] = "/dev/stdout"
-with open("pages.html", "rb") as file:
-    assert subprocess.check_output([os.environ["PROGRAM"], "icons.txt", *options]) == file.read() + summary
+    assert printed.read_code(done.pages) == code
+    digest = hashlib.sha256((done.listed + as_first_released(done.pages)).encode()).hexdigest()
+    assert digest[:16] == expected

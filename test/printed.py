@@ -1,18 +1,19 @@
-#!/usr/bin/env python3
-"""Runs the built program, and does with its pages what staff and visitors would: folds the cards,
-cuts the windows, follows each answer and hunts for others. It reads only the printed shapes."""
+"""Does with the pages what staff and visitors would: folds the cards, cuts the windows, follows each
+answer and hunts for others. It reads only the printed shapes, and shares nothing with the program."""
 import html
-import os
-import random
 import re
 import string
-import subprocess
 from xml.etree import ElementTree
 
 INKS = {"#ffffff": ".", "#d92b2b": "R", "#f58a1f": "O", "#ffde3b": "Y",
         "#2fa866": "G", "#4aa3e8": "B", "#6f3fa8": "P", "#222222": "K"}
 GRADES = {2: "★ easy", 3: "★★ medium", 4: "★★★ hard", 5: "★★★★ expert"}
 CARDS_BY_CODE = {}
+
+
+def rows_of(picture):
+    """Returns a picture of harness.py's as `read_rows` would find it drawn."""
+    return [list(row) for row in picture.split()]
 
 
 def read_rows(element):
@@ -196,79 +197,79 @@ def check_summary(summary, listed, cards):
     assert [" ".join(line.split()) for line in summary.splitlines()[1:]] == expected
 
 
-def check(pictures, cards, demands={}):
-    """Returns the marks that were printed."""
-    with open("pictures.txt", "w") as file:
-        for name, rows in pictures.items():
-            print(f"{name}: {demands.get(name, '')}", *map("".join, rows), sep="\n", file=file)
-    command = [os.environ["PROGRAM"], "pictures.txt", "--cards", str(cards), "--out", "pages.html"]
-    summary = subprocess.check_output(command, text=True)
-    with open("pages.html", encoding="utf-8") as file:
-        page = file.read()
-
-    views = make_cards(page)
-    assert CARDS_BY_CODE.setdefault(read_code(page), views) == views, "two decks share a code"
-    first = next(iter(pictures.values()))
-    poses = "12345678" if len(first) == len(first[0]) else "1357"
+def check_labels(views, cards, rows):
+    """Each card has a label for every way in which it lines up with a picture of these rows."""
+    poses = "12345678" if len(rows) == len(rows[0]) else "1357"
     assert views.keys() == {name + n for name in string.ascii_uppercase[:cards] for n in poses}
-    challenges = re.findall(r'<div class="challenge">(.*?)</div>', page, re.S)
-    solutions = re.findall(r'<div class="answer">(.*?)</div>', page, re.S)
-    assert len(challenges) == len(solutions) == len(pictures)
+
+
+def check_code_is_own(page, views):
+    """No other deck that this script has checked has the same code."""
+    assert CARDS_BY_CODE.setdefault(read_code(page), views) == views, "two decks share a code"
+
+
+def check_dots_are_explained(page):
     before_answers, answers_head = page.split('<div class="answer">')[0].split("<h1>Answers</h1>")
     assert "<circle" not in before_answers and " dot " in answers_head
-    unprinted, listed = dict(pictures), []
-    for number, (challenge, solution) in enumerate(zip(challenges, solutions), 1):
-        title = re.search(rf"<h2>{number}\. (.*?)</h2>", challenge)
-        assert title[0] in solution
-        rows = unprinted.pop(html.unescape(title[1]))
-        drawn = ElementTree.fromstring(re.search(r"<svg.*</svg>", challenge, re.S)[0])
-        assert read_rows(drawn) == rows
 
-        labels = re.findall(r"<figcaption>([A-Z]\d)<", solution)
-        assert len({label[0] for label in labels}) == len(labels), "a card is used twice"
-        assert f"<p>{GRADES[len(labels)]}, {len(labels)} cards</p>" in challenge
-        table = {}
-        for label in reversed(labels):
-            table.update(views[label])
-        assert table == solid(rows), f"{labels} doesn't show {title[1]}"
-        check_figures(solution, views, rows)
-        assert not any(answers(views, solid(rows), len(labels) - 1)), "there's a shorter answer"
 
-        mark = re.search(r'<p class="mark">(.*?)</p>', challenge)[1]
-        assert mark == true_mark(views, rows), f"{title[1]} is wrongly marked {mark}"
-        for word in demands.get(html.unescape(title[1]), "").split():
+def check_answer(name, labels, views, rows):
+    """The cards with these labels show the picture, and no fewer do."""
+    assert len({label[0] for label in labels}) == len(labels), "a card is used twice"
+    table = {}
+    for label in reversed(labels):
+        table.update(views[label])
+    assert table == solid(rows), f"{labels} doesn't show {name}"
+    assert not any(answers(views, solid(rows), len(labels) - 1)), "there's a shorter answer"
+
+
+def check_challenge(number, challenge, solution, views, pictures):
+    """Returns the challenge's name, the labels of its answer and its mark."""
+    title = re.search(rf"<h2>{number}\. (.*?)</h2>", challenge)
+    assert title[0] in solution
+    name = html.unescape(title[1])
+    rows = rows_of(pictures[name])
+    drawn = ElementTree.fromstring(re.search(r"<svg.*</svg>", challenge, re.S)[0])
+    assert read_rows(drawn) == rows
+
+    labels = re.findall(r"<figcaption>([A-Z]\d)<", solution)
+    assert f"<p>{GRADES[len(labels)]}, {len(labels)} cards</p>" in challenge
+    check_answer(name, labels, views, rows)
+    check_figures(solution, views, rows)
+
+    mark = re.search(r'<p class="mark">(.*?)</p>', challenge)[1]
+    assert mark == true_mark(views, rows), f"{name} is wrongly marked {mark}"
+    return name, labels, mark
+
+
+def check_order(listed, pictures):
+    """Each picture is listed once, from the fewest cards to the most and then as in the file."""
+    cards_for = {name: len(labels) for name, labels, _ in listed}
+    assert [name for name, _, _ in listed] == sorted(pictures, key=lambda name: cards_for[name])
+
+
+def check_demands(listed, demands):
+    for name, labels, mark in listed:
+        for word in demands.get(name, "").split():
             if word == "unique":
-                assert mark != "several answers", f"{title[1]} had to be unique"
+                assert mark != "several answers", f"{name} had to be unique"
             else:
-                assert GRADES[len(labels)].endswith(f" {word}"), f"{title[1]} had to be {word}"
-        listed.append((html.unescape(title[1]), labels, mark))
+                assert GRADES[len(labels)].endswith(f" {word}"), f"{name} had to be {word}"
 
-    assert not unprinted
-    assert listed == sorted(listed, key=lambda one: (len(one[1]), list(pictures).index(one[0])))
-    check_summary(summary, listed, cards)
+
+def check(done, pictures, cards, demands={}):
+    """Checks a run's pages and list against what was asked for, and returns the printed marks."""
+    views = make_cards(done.pages)
+    check_labels(views, cards, rows_of(next(iter(pictures.values()))))
+    check_code_is_own(done.pages, views)
+    check_dots_are_explained(done.pages)
+
+    challenges = re.findall(r'<div class="challenge">(.*?)</div>', done.pages, re.S)
+    solutions = re.findall(r'<div class="answer">(.*?)</div>', done.pages, re.S)
+    assert len(challenges) == len(solutions) == len(pictures)
+    listed = [check_challenge(number, challenge, solution, views, pictures)
+              for number, (challenge, solution) in enumerate(zip(challenges, solutions), 1)]
+    check_order(listed, pictures)
+    check_demands(listed, demands)
+    check_summary(done.listed, listed, cards)
     return {mark for _, _, mark in listed}
-
-
-def noise(count, width, height, colors=".ROYGBPK"):
-    return {f"Noise <{number}>": [random.choices(colors, k=width) for _ in range(height)]
-            for number in range(count)}
-
-
-if __name__ == "__main__":
-    random.seed(1)
-    assert check(noise(26, 8, 8), cards=26) == {"unique"}  # the largest grid and deck
-    assert check(noise(6, 5, 5), cards=6) == {"unique"}
-    assert check(noise(4, 8, 3), cards=4) == {"unique"}
-    assert check(noise(4, 4, 7), cards=4) == {"unique"}
-    assert check(noise(1, 4, 4, "R"), cards=3) == {"one answer, which also works turned"}
-    assert "several answers" in check(noise(10, 2, 2, "K."), cards=6)
-    assert check(noise(2, 5, 5), cards=12) == {"unique"}  # at least five spare cards
-
-    # A pinwheel looks the same after each quarter turn, and an S only after a half turn.
-    turnable = {"Pinwheel": [".G..", "...G", "G...", "..G."], "S": ["BBBB", "B...", "...B", "BBBB"]}
-    assert (check({name: list(map(list, rows)) for name, rows in turnable.items()}, cards=4)
-            == {"one answer, which also works turned"})
-
-    # The narrowest cards have the least room for a code.
-    check(noise(2, 2, 8), cards=3)
-    check(noise(2, 8, 2), cards=3)
