@@ -1,12 +1,37 @@
 import ./demand { Demand, Grade }
 import ./grid { Grid }
-import ./model
+import ./model { plains }
 import ./plain/designer as plain
 import ./sheets
+
+const museum: Str = embed "../demo/museum.txt"
+
+type Several = Int where 1 <= it <= 6
+type Demands = List<Demand> where 1 <= it.size <= 4
 
 fn quick(cards: CardCount, seed: Int = 1) -> Settings {
   Settings { cards, seed, attempts: 3, passes: 30, changes: 500 }
 }
+
+// Goes through the reader, so that turned copies share their demands. Returns none if they clash.
+fn with_demands(gallery: Gallery, demands: [Demand]) -> Gallery? {
+  var text = ""
+  for i, picture in gallery.pictures {
+    mark = if demands[i].is_unique { "unique" } else { "" }
+    text.add("{picture.name}: {demands[i].grade?.name else ""} {mark}\n")
+    for row in model.rows_of(gallery.size, picture.paint) {
+      for color in row {
+        text.push(color?.letter else panic("a picture has no windows"))
+      }
+
+      text.add("\n")
+    }
+  }
+
+  pictures.parse(text) catch pictures.ParseError { problem: :other_grade, .. } { return none }
+}
+
+// One number of cards
 
 test "at every size, the answers and their marks agree with trying every stack" {
   set_time_limit(120s)
@@ -28,17 +53,8 @@ test "a roomy deck has a unique challenge of every grade" {
   expect puzzle.challenges.all(made => made.uniqueness is :unique)
 }
 
-const plains = "r:\nRR\nRR\no:\nOO\nOO\ny:\nYY\nYY\ng:\nGG\nGG\nb:\nBB\nBB"
-
 test "five plain colors need more cells than two cards have" {
   expect design(pictures.parse(plains), quick(2)) is none
-}
-
-test "a range gives the puzzle of the first count that has one" {
-  gallery = pictures.parse(plains)
-  expect design_fewest(gallery, quick(2), 3) is none
-  expect design(gallery, quick(4)) is some(puzzle)
-    and design_fewest(gallery, quick(2), each(4, 26)) == puzzle
 }
 
 test "the seed decides the deck" {
@@ -60,17 +76,6 @@ test "small pictures that look alike are left with no rivals" {
   expect cross.grade() == :medium
 }
 
-test "pictures that are turns of one another share a stack, and each is unique" {
-  gallery = pictures.parse("up:\n.R.\nGGG\n.B.\nright:\n.G.\nBGR\n.G.\nup again:\n.R.\nGGG\n.B.")
-  puzzle = design(gallery, Settings { cards: 3, attempts: 8, passes: 40 }) else panic("no deck")
-  [up, right, again] = puzzle.challenges else panic("there are three pictures")
-  expect right.answer == stack.turned(up.answer, 1) and again.answer == up.answer
-  expect puzzle.challenges.all(made => made.uniqueness is :unique)
-  expect up.answer.size == 3
-}
-
-const museum: Str = embed "../demo/museum.txt"
-
 test "more cards than the pictures need don't make the stacks shallow" {
   set_time_limit(120s)
   settings = Settings { cards: 12, attempts: 3, passes: 60 }
@@ -79,23 +84,13 @@ test "more cards than the pictures need don't make the stacks shallow" {
   expect puzzle.challenges.all(made => made.uniqueness is :unique)
 }
 
-type Several = Int where 1 <= it <= 6
-
-test "any request gives the plain version's puzzle" (
-  size: Grid,
-  count: Several,
-  spare_cards: Several,
-  seed: Int,
-) {
-  gallery = model.icons(size, count, seed)
-  settings = Settings { cards: 1 + spare_cards, seed, attempts: 2, passes: 4, changes: 60 }
-  expect design(gallery, settings) == plain.design(gallery, settings)
-}
-
-test "the demo gives the plain version's puzzle" {
-  set_time_limit(120s)
-  gallery = pictures.parse(museum)
-  expect design(gallery, quick(7)) is some(puzzle) and plain.design(gallery, quick(7)) == puzzle
+test "pictures that are turns of one another share a stack, and each is unique" {
+  gallery = pictures.parse("up:\n.R.\nGGG\n.B.\nright:\n.G.\nBGR\n.G.\nup again:\n.R.\nGGG\n.B.")
+  puzzle = design(gallery, Settings { cards: 3, attempts: 8, passes: 40 }) else panic("no deck")
+  [up, right, again] = puzzle.challenges else panic("there are three pictures")
+  expect right.answer == stack.turned(up.answer, 1) and again.answer == up.answer
+  expect puzzle.challenges.all(made => made.uniqueness is :unique)
+  expect up.answer.size == 3
 }
 
 // So few cells leave room for shorter answers than the planned ones, and often for several.
@@ -106,6 +101,25 @@ test "a turned copy shares its picture's stack even where a shorter one turns up
   answers = Map.of(puzzle.challenges, made => (made.picture.name, made.answer))
   expect answers.get("b turned") == stack.turned(answers.get("b") else [], 1)
   expect answers.get("c turned") == stack.turned(answers.get("c") else [], 2)
+}
+
+test "demands can turn the usual order of grades around, and each picture keeps its own" {
+  demands = Grade.all.reversed().map(grade => Demand { grade, is_unique: true })
+  gallery =
+    with_demands(model.noise(Grid { width: 6, height: 6 }, 4, 0), demands) else panic("they clash")
+  puzzle = design(gallery, quick(5)) else panic("no deck")
+  expect puzzle.challenges.map(made => made.picture) == gallery.pictures.reversed()
+  expect puzzle.challenges.map(made => made.answer.size) == [2, 3, 4, 5]
+  expect puzzle.misses().is_empty()
+}
+
+// Ranges
+
+test "a range gives the puzzle of the first count that has one" {
+  gallery = pictures.parse(plains)
+  expect design_fewest(gallery, quick(2), 3) is none
+  expect design(gallery, quick(4)) is some(puzzle)
+    and design_fewest(gallery, quick(2), each(4, 26)) == puzzle
 }
 
 test "a range passes over the counts that are too small for a grade" {
@@ -123,38 +137,6 @@ test "a range goes on past a deck that misses a demand, and keeps the closest of
   closest = design_fewest(gallery, quick(2), 8) else panic("no deck")
   expect alone.has(closest) and alone.all(other => other.misses().size >= closest.misses().size)
   expect closest.misses().any(made => made.picture.name == "Dot")
-}
-
-// Goes through the reader, so that turned copies share their demands. Returns none if they clash.
-fn with_demands(gallery: Gallery, demands: [Demand]) -> Gallery? {
-  var text = ""
-  for i, picture in gallery.pictures {
-    mark = if demands[i].is_unique { "unique" } else { "" }
-    text.add("{picture.name}: {demands[i].grade?.name else ""} {mark}\n")
-    for row in model.rows_of(gallery.size, picture.paint) {
-      for color in row {
-        text.push(color?.letter else panic("a picture has no windows"))
-      }
-
-      text.add("\n")
-    }
-  }
-
-  pictures.parse(text) catch pictures.ParseError { problem: :other_grade, .. } { return none }
-}
-
-type Demands = List<Demand> where 1 <= it.size <= 4
-
-test "any request with demands gives the plain version's puzzle" (
-  size: Grid,
-  demands: Demands,
-  spare_cards: Several,
-  seed: Int,
-) {
-  gallery = with_demands(model.icons(size, demands.size, seed), demands) else return
-  cards = (demands.map(wanted => wanted.grade?.cards else 2).max() else 2) + spare_cards - 1
-  settings = Settings { cards, seed, attempts: 2, passes: 4, changes: 60 }
-  expect design(gallery, settings) == plain.design(gallery, settings)
 }
 
 test "a range gives its first count that works, or else the closest of any count" (
@@ -196,12 +178,33 @@ test "writing down what a range gave changes neither its count nor its pages" (
     and sheets.document(puzzle) == sheets.document(had)
 }
 
-test "demands can turn the usual order of grades around, and each picture keeps its own" {
-  demands = Grade.all.reversed().map(grade => Demand { grade, is_unique: true })
-  gallery =
-    with_demands(model.noise(Grid { width: 6, height: 6 }, 4, 0), demands) else panic("they clash")
-  puzzle = design(gallery, quick(5)) else panic("no deck")
-  expect puzzle.challenges.map(made => made.picture) == gallery.pictures.reversed()
-  expect puzzle.challenges.map(made => made.answer.size) == [2, 3, 4, 5]
-  expect puzzle.misses().is_empty()
+// Against the plain designer
+
+test "any request gives the plain version's puzzle" (
+  size: Grid,
+  count: Several,
+  spare_cards: Several,
+  seed: Int,
+) {
+  gallery = model.icons(size, count, seed)
+  settings = Settings { cards: 1 + spare_cards, seed, attempts: 2, passes: 4, changes: 60 }
+  expect design(gallery, settings) == plain.design(gallery, settings)
+}
+
+test "the demo gives the plain version's puzzle" {
+  set_time_limit(120s)
+  gallery = pictures.parse(museum)
+  expect design(gallery, quick(7)) is some(puzzle) and plain.design(gallery, quick(7)) == puzzle
+}
+
+test "any request with demands gives the plain version's puzzle" (
+  size: Grid,
+  demands: Demands,
+  spare_cards: Several,
+  seed: Int,
+) {
+  gallery = with_demands(model.icons(size, demands.size, seed), demands) else return
+  cards = (demands.map(wanted => wanted.grade?.cards else 2).max() else 2) + spare_cards - 1
+  settings = Settings { cards, seed, attempts: 2, passes: 4, changes: 60 }
+  expect design(gallery, settings) == plain.design(gallery, settings)
 }

@@ -3,84 +3,58 @@ import system { FakeDisk }
 import server/scenarios { CommandResult, main_host, read_file, run_command }
 import ./card { Card }
 import ./grid { Grid }
+import ./model { plains }
 import ./paint { Paint }
 
 const flag = "Flag:\nRG\nBY\n"
-const plains = "r:\nRR\nRR\no:\nOO\nOO\ny:\nYY\nYY\ng:\nGG\nGG\nb:\nBB\nBB"
+const typo = "Flag:\nRG\nBX\n"
+const expert_dot = "Dot: expert\nRG\nBY\n"  // Four cells can't show five cards.
+const boat = ".KR.\n.KRR\nOOOO\nBOOB\n"
+const tree = ".GG.\nGGGG\n.KK.\n.KK.\n"
+const purple_tree = ".GG.\nGGGG\n.PP.\n.PP.\n"
 
-fn with_tool(scene: fn()) {
-  files: [(Str, [u8])] = [
-    ("flag", flag),
-    ("plains", plains),
-    ("typo", "Flag:\nRG\nBX\n"),
-    ("old", "kept"),
-  ]
-  scenarios.run(main, autostart: false, files: files, scene)
+const split_rows = "a name can't begin with #, and a comment between two rows can't contain a colon; remove the # to begin a picture, or else remove the comment's colons"
+
+fn with_tool(scene: fn()) { scenarios.run(main, autostart: false, scene) }
+
+// Runs the tool on a disk that has this text in `pictures`, and an old file in `pages`. It checks
+// that the pictures are never changed, and that the old file is replaced just by a save there.
+fn run_on(
+  text: Str,
+  cards: Str,
+  options: Str = "",
+  source: Str = "pictures",
+  out: Str = "pages",
+) -> CommandResult {
+  scenarios.write_file("pictures", text)
+  scenarios.write_file("pages", "kept")
+  run = run_command("{source} --cards {cards} --out {out} {options}")
+  expect read_file("pictures") == text
+  expect (saved_pages() != "kept") == (run.exit_code == 0 and out == "pages")
+  run
 }
+
+fn saved_pages() -> Text { read_file("pages") else panic("no pages") }
+
+fn saved_code() -> Text { sheets.code_in(saved_pages()) }
 
 fn refusal(exit_code: u8, message: Str) -> CommandResult {
   CommandResult { exit_code, stderr: "windowcards: {message}\n" }
 }
 
-test "it saves the pages, and lists the same answer" with scenarios {
-  with_tool(() => {
-    run = run_command("flag --cards 2 --out pages")
-    expect run.exit_code == 0 and run.stderr == ""
-    ["1", "Flag", "easy", top, "on", bottom, "unique"] =
-      run.stdout.lines()[1].words().list() else panic("wrong summary")
-    pages = read_file("pages") else ""
-    expect pages.contains("{top}</figcaption></figure> on ")
-    expect pages.contains("{bottom}</figcaption></figure> = ")
-  })
-}
+// Each change is a letter, its usual ink and its new one. The pages have to be the usual ones, but
+// for those inks, and the list has to be the usual one, which is returned.
+fn list_with_inks(text: Str, cards: Str, changes: [(Str, Str, Str)]) -> Text {
+  usual = run_on(text, cards)
+  var pages = saved_pages(), options = ""
+  for (letter, usual_ink, ink) in changes {
+    expect pages.contains(usual_ink)
+    pages = pages.replace(usual_ink, ink.lower_ascii())
+    options.add(" --ink {letter}={ink}")
+  }
 
-test "more effort lengthens both parts of the search" with scenarios {
-  settings = Settings { cards: 2, seed: 5, passes: 600, changes: 20_000 }
-  expect Settings { cards: 2, seed: 5 }.lengthened(2) == settings
-
-  puzzle = designer.design(pictures.parse(flag), settings) else panic("no deck")
-  with_tool(() => {
-    expect run_command("flag -c 2 --seed 5 --effort 2 -o longer").exit_code == 0
-    expect run_command("flag -c 2 --seed 5 -o shorter").exit_code == 0
-    expect read_file("longer") == sheets.document(puzzle).into_text()
-    expect read_file("shorter") != read_file("longer")
-  })
-}
-
-test "a range adds the count to the list, and leaves the pages alone" with scenarios {
-  with_tool(() => {
-    alone = run_command("flag -c 2 -o alone")
-    for range in ["2-26", "2-2"] {
-      expect run_command("flag -c {range} -o {range}")
-        == CommandResult { stdout: "{alone.stdout}Cards: 2\n" }
-      expect read_file(range) is some(pages) and read_file("alone") == pages
-    }
-  })
-}
-
-test "a run that fails says why, and changes no file" with scenarios {
-  with_tool(() => {
-    expect run_command("plains -c 2 -o old")
-      == refusal(1, "no deck was found; try more --cards, or more --effort")
-    expect run_command("typo -c 2 -o old")
-      == refusal(2, "line 3: a cell is one of R O Y G B P K, or a period for white")
-    expect run_command("gone -c 2 -o old") == refusal(2, "\"gone\": no such file or folder")
-    expect run_command("flag -c 2 -o ./flag") == refusal(2, "--out would overwrite the pictures")
-    expect run_command("flag -c 1 -o old").exit_code == 2
-    expect run_command("flag -c 27 -o old").exit_code == 2
-    expect run_command("flag -c 3-2 -o old").exit_code == 2
-    expect run_command("flag -c 2 -o gone/pages").exit_code == 3
-    expect read_file("old") == "kept" and read_file("flag") == flag
-  })
-}
-
-test "a disk that fills partway is reported, and no challenge is listed" with scenarios {
-  with_tool(() => {
-    main_host().edit_disk(disk => { disk.free_bytes = 1000 })
-    expect run_command("flag -c 2 -o old")
-      == refusal(3, "can't save the pages: \"old\": the disk is full")
-    expect read_file("old") == "kept"
-  })
+  expect run_on(text, cards, options) == usual and saved_pages() == pages
+  usual.stdout
 }
 
 // These pages are long enough to take several writes.
@@ -96,40 +70,112 @@ fn disk_with_old_pages() -> FakeDisk {
   disk
 }
 
-test "a save that runs out of room keeps the old file, and leaves no other"
-    with Fs, Disk, FileInfo, FileControl = disk_with_old_pages() {
-  size = sheets.document(large_puzzle()).size
-  Fs.free_bytes = each(0, 1, size / 2, size - 1)
-  expect save_pages("pages", large_puzzle(), Palette {}) fails io.Error { reason: :full, .. }
-  expect Fs.files == disk_with_old_pages().files
+// Options
+
+test "it saves the pages, and lists the same answer" with scenarios {
+  with_tool(() => {
+    run = run_on(flag, "2", out: "new")
+    expect run.exit_code == 0 and run.stderr == ""
+    ["1", "Flag", "easy", top, "on", bottom, "unique"] =
+      run.stdout.lines()[1].words().list() else panic("wrong summary")
+    pages = read_file("new") else ""
+    expect pages.contains("{top}</figcaption></figure> on ")
+    expect pages.contains("{bottom}</figcaption></figure> = ")
+  })
 }
 
-test "whichever step of a save fails, the file is the old one or all of the new"
-    with Fs, Disk, FileInfo, FileControl = disk_with_old_pages() {
-  pages = sheets.document(large_puzzle())
-  save_pages("trial", large_puzzle(), Palette {})
-  expect Disk.write_at.calls.size > 1
-  step = each(0..Fs.changes_tried)
-  if each(false, true) { Fs.failing_changes = [step] } else { Disk.power_loss_after = step }
-
-  var is_saved = true
-  save_pages("pages", large_puzzle(), Palette {}) catch _ { is_saved = false }
-  Disk.restart(each(0..4))
-  left = io.read("pages")
-  expect left == pages or (not is_saved and left == "kept".bytes)
+test "-c and -o are short for --cards and --out" with scenarios {
+  with_tool(() => {
+    expect run_on(flag, "2") == run_command("pictures -c 2 -o short")
+    expect read_file("short") == saved_pages()
+  })
 }
 
-const boat = ".KR.\n.KRR\nOOOO\nBOOB\n"
-const tree = ".GG.\nGGGG\n.KK.\n.KK.\n"
+test "more effort lengthens both parts of the search" with scenarios {
+  settings = Settings { cards: 2, seed: 5, passes: 600, changes: 20_000 }
+  expect Settings { cards: 2, seed: 5 }.lengthened(2) == settings
 
-// Runs the tool on these pictures, and checks that it only replaces the pages if it succeeds.
-fn run_on(text: Str, cards: Str, options: Str = "") -> CommandResult {
-  scenarios.write_file("pictures", text)
-  scenarios.write_file("old", "kept")
-  run = run_command("pictures --cards {cards} --out old {options}")
-  expect (read_file("old") == "kept") == (run.exit_code != 0)
-  run
+  puzzle = designer.design(pictures.parse(flag), settings) else panic("no deck")
+  with_tool(() => {
+    expect run_on(flag, "2", "--seed 5 --effort 2").exit_code == 0
+    longer = saved_pages()
+    expect longer == sheets.document(puzzle).into_text()
+    expect run_on(flag, "2", "--seed 5").exit_code == 0 and saved_pages() != longer
+  })
 }
+
+test "a range adds the count to the list, and leaves the pages alone" with scenarios {
+  with_tool(() => {
+    alone = run_on(flag, "2")
+    pages = saved_pages()
+    for range in ["2-26", "2-2"] {
+      expect run_on(flag, range) == CommandResult { stdout: "{alone.stdout}Cards: 2\n" }
+      expect saved_pages() == pages
+    }
+  })
+}
+
+test "a run that fails says why, and changes no file" with scenarios {
+  with_tool(() => {
+    expect run_on(plains, "2")
+      == refusal(1, "no deck was found; try more --cards, or more --effort")
+    expect run_on(typo, "2")
+      == refusal(2, "line 3: a cell is one of R O Y G B P K, or a period for white")
+    expect run_on(flag, "2", source: "gone") == refusal(2, "\"gone\": no such file or folder")
+    for cards in ["1", "27", "3-2"] { expect run_on(flag, cards).exit_code == 2 }
+  })
+}
+
+// Names and comments
+
+test "a demand before an extra colon isn't taken as part of the name" with scenarios {
+  message = "a demand here would be part of the name; put it all after the last colon, as in `Duck: expert unique`, or reword the name"
+  with_tool(() => {
+    expect run_on("Boat: hard: unique\n{boat}\nTree:\n{purple_tree}", "4")
+      == refusal(2, "line 1: {message}")
+    expect run_on("Boat:\n{boat}\nRoom 2: Tree: Easy unique:\n{purple_tree}", "4")
+      == refusal(2, "line 7: {message}")
+  })
+}
+
+test "a picture isn't lost under a comment with a colon" with scenarios {
+  with_tool(() => {
+    expect run_on("Boat:\n{boat}\n# Tree: Hard\n{purple_tree}", "4")
+      == refusal(2, "line 7: {split_rows}")
+    expect run_on("Boat: easy\n{boat}\n# Tree: hard\n{tree}", "4")
+      == refusal(2, "line 7: {split_rows}")
+  })
+}
+
+test "of several comments above a row, the one that ends as a name does is blamed" with scenarios {
+  between_rows = "# Source: the park\n# Tree: hard\n# To do: a crane\n"
+  under_name = "Tree:\n# Source: the park\n# Oak: easy\n"
+  with_tool(() => {
+    expect run_on("Boat:\n{boat}\n{between_rows}{purple_tree}", "4")
+      == refusal(2, "line 8: {split_rows}")
+    expect run_on("Boat:\n{boat}\n{under_name}{purple_tree}", "4") == refusal(
+      2,
+      "line 9: a name can't begin with #, and a comment above a row can't end as a name does, with a colon and any demand",
+    )
+  })
+}
+
+test "other comments and colons are still accepted" with scenarios {
+  commented_boat = "# Source: the harbor gallery\n.KR.\n.KRR\n# the hull\nOOOO\nBOOB\n"
+  hat = ".YY.\nYYYY\nOOOO\nK..K\n"
+  with_tool(() => {
+    run = run_on("Boat:\n{commented_boat}\n# To do: a crane\nRoom 2: Hard hat: easy\n{hat}", "4")
+    expect run.exit_code == 0 and run.stdout == """
+         picture           grade   answer          mark
+      1  Room 2: Hard hat  easy    C7 on D2        unique
+      2  Boat              medium  B3 on C2 on D5  unique
+      In none of these answers: A
+
+      """
+  })
+}
+
+// Demands
 
 test "demands that the usual deck meets change neither its list nor its pages" with scenarios {
   wheel = "KRRB\nYGGO\nOGGY\nBRRK\n"
@@ -146,9 +192,9 @@ test "demands that the usual deck meets change neither its list nor its pages" w
 
       """
 
-    pages = read_file("old")
+    pages = saved_pages()
     expect run_on("Room 2: Boat:\n{boat}Tree:\n{tree}Wheel:\n{wheel}", "4") == run
-    expect read_file("old") == pages
+    expect saved_pages() == pages
   })
 }
 
@@ -167,37 +213,20 @@ test "demands that can't be meant are refused with their line" with scenarios {
       2,
       "line 13: this picture shares its stack with an earlier one, which demands another grade",
     )
-    run = run_on("Boat: easy\n{boat}\n# Tree: hard\n{tree}", "4")
-    expect run.exit_code == 2 and run.stderr.contains("line 7: a name can't begin with #")
   })
 }
 
 test "a deck that misses a demand isn't written, and what it got is reported" with scenarios {
   set_time_limit(120s)
   with_tool(() => {
-    expect run_on("Dot: expert\nRG\nBY\n", "5") == refusal(
+    expect run_on(expert_dot, "5") == refusal(
       1,
       "none of the decks that were found meets every demand; the closest has 5 cards, and fails these:\n  Dot: got hard, unique",
     )
   })
 }
 
-const purple_tree = ".GG.\nGGGG\n.PP.\n.PP.\n"
-
-// Each change is a letter, its usual ink and its new one. The pages have to be the usual ones, but
-// for those inks, and the list has to be the usual one, which is returned.
-fn list_with_inks(text: Str, cards: Str, changes: [(Str, Str, Str)]) -> Text {
-  usual = run_on(text, cards)
-  var pages = read_file("old") else panic("no pages"), options = ""
-  for (letter, usual_ink, ink) in changes {
-    expect pages.contains(usual_ink)
-    pages = pages.replace(usual_ink, ink.lower_ascii())
-    options.add(" --ink {letter}={ink}")
-  }
-
-  expect run_on(text, cards, options) == usual and read_file("old") == pages
-  usual.stdout
-}
+// Inks
 
 test "purple can be printed in brown" with scenarios {
   with_tool(() => {
@@ -268,7 +297,7 @@ test "a mistake in --ink is refused before the pictures are read" with scenarios
   with_tool(() => {
     run = run_on("Boat:\n{boat}", "4", options)
     expect run.exit_code == 2 and run.stdout == "" and run.stderr.contains("--ink")
-    expect run_command("gone --cards 4 --out old {options}") == run
+    expect run_on("Boat:\n{boat}", "4", options, source: "gone") == run
   })
 }
 
@@ -282,6 +311,36 @@ test "a shared ink is only refused if it spoils a challenge" with scenarios {
     expect list_with_inks(text, "4", [("P", "#6f3fa8", "#d92b2b")]).count("unique") == 2
   })
 }
+
+// In these inks, B8 on A2 shows Three as well.
+test "a shared ink may make a challenge with several answers easier than its grade" with scenarios {
+  set_time_limit(120s)
+  text = "One:\nKR\nGR\n\nTwo:\nRK\nGK\n\nThree:\nRG\nGK\n\nFour:\nGG\nGG\n"
+  with_tool(() => {
+    expect run_on(text, "5", "--ink G=#d92b2b") == CommandResult {
+      stdout: """
+           picture  grade   answer          mark
+        1  One      easy    B6 on E3        several answers
+        2  Two      easy    C5 on B8        unique
+        3  Three    medium  D8 on A2 on C3  several answers
+        4  Four     medium  D4 on B4 on A6  several answers
+
+        """,
+    }
+
+    expect saved_code() == "KKSSRN"
+  })
+}
+
+test "hidden squares can be told apart in an ink as gray as the shading" with scenarios {
+  with_tool(() => {
+    _ = list_with_inks("Boat:\n{boat}\nTree:\n{purple_tree}", "4", [("P", "#6f3fa8", "#aaaaaa")])
+    pages = saved_pages()
+    expect pages.count("<circle") == pages.count("fill-opacity") > 0
+  })
+}
+
+// Codes and reprints
 
 test "two decks with the same list have different codes" with scenarios {
   list = """
@@ -339,94 +398,61 @@ test "a byte-order mark, CR LF and spaced rows give the deck that they always ha
   })
 }
 
-// In these inks, B8 on A2 shows Three as well.
-test "a shared ink may make a challenge with several answers easier than its grade" with scenarios {
-  set_time_limit(120s)
-  text = "One:\nKR\nGR\n\nTwo:\nRK\nGK\n\nThree:\nRG\nGK\n\nFour:\nGG\nGG\n"
+// Saving
+
+test "the pages can't replace the pictures" with scenarios {
   with_tool(() => {
-    expect run_on(text, "5", "--ink G=#d92b2b") == CommandResult {
-      stdout: """
-           picture  grade   answer          mark
-        1  One      easy    B6 on E3        several answers
-        2  Two      easy    C5 on B8        unique
-        3  Three    medium  D8 on A2 on C3  several answers
-        4  Four     medium  D4 on B4 on A6  several answers
-
-        """,
-    }
-
-    expect saved_code() == "KKSSRN"
+    expect run_on(flag, "2", out: "./pictures") == refusal(2, "--out would overwrite the pictures")
   })
 }
 
-fn saved_code() -> Text { sheets.code_in(read_file("old") else panic("no pages")) }
-
-test "a demand before an extra colon isn't taken as part of the name" with scenarios {
-  message = "a demand here would be part of the name; put it all after the last colon, as in `Duck: expert unique`, or reword the name"
-  with_tool(() => {
-    expect run_on("Boat: hard: unique\n{boat}\nTree:\n{purple_tree}", "4")
-      == refusal(2, "line 1: {message}")
-    expect run_on("Boat:\n{boat}\nRoom 2: Tree: Easy unique:\n{purple_tree}", "4")
-      == refusal(2, "line 7: {message}")
-  })
-}
-
-test "a picture isn't lost under a comment with a colon" with scenarios {
-  with_tool(() => {
-    expect run_on("Boat:\n{boat}\n# Tree: Hard\n{purple_tree}", "4") == refusal(
-      2,
-      "line 7: a name can't begin with #, and a comment between two rows can't contain a colon; remove the # to begin a picture, or else remove the comment's colons",
-    )
-  })
-}
-
-test "of several comments above a row, the one that ends as a name does is blamed" with scenarios {
-  between_rows = "# Source: the park\n# Tree: hard\n# To do: a crane\n"
-  under_name = "Tree:\n# Source: the park\n# Oak: easy\n"
-  with_tool(() => {
-    expect run_on("Boat:\n{boat}\n{between_rows}{purple_tree}", "4") == refusal(
-      2,
-      "line 8: a name can't begin with #, and a comment between two rows can't contain a colon; remove the # to begin a picture, or else remove the comment's colons",
-    )
-    expect run_on("Boat:\n{boat}\n{under_name}{purple_tree}", "4") == refusal(
-      2,
-      "line 9: a name can't begin with #, and a comment above a row can't end as a name does, with a colon and any demand",
-    )
-  })
-}
-
-test "other comments and colons are still accepted" with scenarios {
-  commented_boat = "# Source: the harbor gallery\n.KR.\n.KRR\n# the hull\nOOOO\nBOOB\n"
-  hat = ".YY.\nYYYY\nOOOO\nK..K\n"
-  with_tool(() => {
-    run = run_on("Boat:\n{commented_boat}\n# To do: a crane\nRoom 2: Hard hat: easy\n{hat}", "4")
-    expect run.exit_code == 0 and run.stdout == """
-         picture           grade   answer          mark
-      1  Room 2: Hard hat  easy    C7 on D2        unique
-      2  Boat              medium  B3 on C2 on D5  unique
-      In none of these answers: A
-
-      """
-  })
-}
-
-test "hidden squares can be told apart in an ink as gray as the shading" with scenarios {
-  with_tool(() => {
-    _ = list_with_inks("Boat:\n{boat}\nTree:\n{purple_tree}", "4", [("P", "#6f3fa8", "#aaaaaa")])
-    pages = read_file("old") else panic("no pages")
-    expect pages.count("<circle") == pages.count("fill-opacity") > 0
-  })
-}
-
-// A search would end with 1 for these pictures, so 3 shows that none was run.
+// A search would end with 1 for the dot, so 3 shows that none was run.
 test "a missing folder is reported before the search, and after any other mistake" with scenarios {
+  out = "missing/puzzle.html"
+  missing = refusal(3, "can't save the pages: \"{out}\": no such file or folder")
+  mistakes: [(Str, Str, Str, Str)] = [
+    (typo, "5", "", "pictures"),
+    (expert_dot, "5", "", "gone"),
+    (expert_dot, "4", "", "pictures"),
+    (expert_dot, "27", "", "pictures"),
+    (expert_dot, "5", "--ink P=brown", "pictures"),
+  ]
   with_tool(() => {
-    scenarios.write_file("dot", "Dot: expert\nRG\nBY\n")
-    expect run_command("dot --cards 5 --out missing/puzzle.html")
-      == refusal(3, "can't save the pages: \"missing/puzzle.html\": no such file or folder")
-    for mistake in ["typo -c 5", "gone -c 5", "dot -c 4", "dot -c 27", "dot -c 5 --ink P=brown"] {
-      run = run_command("{mistake} -o missing/puzzle.html")
-      expect run.exit_code == 2 and run == run_command("{mistake} -o old")
+    expect run_on(flag, "2", out: out) == missing
+    expect run_on(expert_dot, "5", out: out) == missing
+    for (text, cards, options, source) in mistakes {
+      run = run_on(text, cards, options, source, out)
+      expect run.exit_code == 2 and run == run_on(text, cards, options, source)
     }
   })
+}
+
+test "a disk that fills partway is reported, and no challenge is listed" with scenarios {
+  with_tool(() => {
+    main_host().edit_disk(disk => { disk.free_bytes = 1000 })
+    expect run_on(flag, "2") == refusal(3, "can't save the pages: \"pages\": the disk is full")
+  })
+}
+
+test "a save that runs out of room keeps the old file, and leaves no other"
+    with Fs, Disk, FileInfo, FileControl = disk_with_old_pages() {
+  size = sheets.document(large_puzzle()).size
+  Fs.free_bytes = each(0, 1, size / 2, size - 1)
+  expect save_pages("pages", large_puzzle(), Palette {}) fails io.Error { reason: :full, .. }
+  expect Fs.files == disk_with_old_pages().files
+}
+
+test "whichever step of a save fails, the file is the old one or all of the new"
+    with Fs, Disk, FileInfo, FileControl = disk_with_old_pages() {
+  pages = sheets.document(large_puzzle())
+  save_pages("trial", large_puzzle(), Palette {})
+  expect Disk.write_at.calls.size > 1
+  step = each(0..Fs.changes_tried)
+  if each(false, true) { Fs.failing_changes = [step] } else { Disk.power_loss_after = step }
+
+  var is_saved = true
+  save_pages("pages", large_puzzle(), Palette {}) catch _ { is_saved = false }
+  Disk.restart(each(0..4))
+  left = io.read("pages")
+  expect left == pages or (not is_saved and left == "kept".bytes)
 }

@@ -118,6 +118,9 @@ pub fn noise(size: Grid, count: Size, seed: Int) -> Gallery {
   Gallery { size, pictures: made }
 }
 
+// Five plain colors need more cells than two cards have.
+pub const plains = "r:\nRR\nRR\no:\nOO\nOO\ny:\nYY\nYY\ng:\nGG\nGG\nb:\nBB\nBB"
+
 pub const two_by_two = Grid { width: 2, height: 2 }
 
 // Takes four letters in reading order.

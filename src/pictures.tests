@@ -1,14 +1,5 @@
 import ./demand { Grade }
 
-test "it reads names and colors, and skips comments and blank lines" {
-  gallery = parse("\u{feff}# Flags\r\nOld flag:\r\n  .RO\r\n  YGB\r\n\r\nNight :\nPKK\nKKK")
-  expect gallery.size == Grid { width: 3, height: 2 }
-  expect gallery.pictures.map(picture => picture.name) == ["Old flag", "Night"]
-  expect [0, 1, 2, 8, 9, 10].map(cell => gallery.pictures[0].paint.color(cell))
-    == [:white, :red, :orange, :yellow, :green, :blue]
-  expect [0, 1].map(cell => gallery.pictures[1].paint.color(cell)) == [:purple, :black]
-}
-
 fn expect_refused(text: Str, line_number: Int, problem: Problem) {
   _ = parse(text) catch error {
     expect error == ParseError { line_number, problem }
@@ -18,26 +9,22 @@ fn expect_refused(text: Str, line_number: Int, problem: Problem) {
   expect false
 }
 
-test "each mistake is reported with its line" {
-  expect_refused("# nothing", 1, :no_pictures)
-  expect_refused("\nRR\nRR", 2, :no_name)
-  expect_refused(" :\nRR\nRR", 1, :no_name)
-  expect_refused("\u{a0}:\nRR\nRR", 1, :no_name)
-  expect_refused("a:\nRR\nRR\na:\nGG\nGG", 4, :repeated_name)
-  expect_refused("a:\nRR\nRé", 3, :unknown_color)
-  expect_refused("a:\nRR\nRRR", 3, :ragged)
-  expect_refused("a:\nRR\nRR\nb:\nRRR\nRRR", 4, :different_size)
+fn demands_in(text: Str) -> List<Text> {
+  parse(text).pictures.map(picture => {
+    mark = if picture.demand.is_unique { " unique" } else { "" }
+    "{picture.name}={picture.demand.grade?.name else ""}{mark}"
+  })
 }
 
-test "a picture that's too small or too large is refused" {
-  rows = each("", "RR", "R\nR", "RRRRRRRRR\nRRRRRRRRR", "RR\nRR\nRR\nRR\nRR\nRR\nRR\nRR\nRR")
-  expect_refused("a:\n{rows}", 1, :bad_size)
-}
+// Rows and colors
 
-test "damaged input is read or refused, and never panics" (position: u8, byte: u8) {
-  var input = copy "a:\nRG\nB.\n\nb:\nKK\nYY\n".bytes
-  input[Int(position) % input.size] = byte
-  _ = parse(input.utf8_lossy()) catch error { expect 1 <= error.line_number <= 8 }
+test "it reads names and colors, and skips comments and blank lines" {
+  gallery = parse("\u{feff}# Flags\r\nOld flag:\r\n  .RO\r\n  YGB\r\n\r\nNight :\nPKK\nKKK")
+  expect gallery.size == Grid { width: 3, height: 2 }
+  expect gallery.pictures.map(picture => picture.name) == ["Old flag", "Night"]
+  expect [0, 1, 2, 8, 9, 10].map(cell => gallery.pictures[0].paint.color(cell))
+    == [:white, :red, :orange, :yellow, :green, :blue]
+  expect [0, 1].map(cell => gallery.pictures[1].paint.color(cell)) == [:purple, :black]
 }
 
 type Faces = List<[Color; 64]> where 1 <= it.size <= 4
@@ -66,14 +53,29 @@ test "every picture is read in order, with each color where it was written" (
   }
 }
 
-test "a picture whose name begins with # isn't joined to the one before it" {
-  expect_refused("Boat:\n.K\nOO\n\n#2 Fish:\nBO\nOB", 5, :split_rows)
+test "each mistake is reported with its line" {
+  expect_refused("# nothing", 1, :no_pictures)
+  expect_refused("\nRR\nRR", 2, :no_name)
+  expect_refused(" :\nRR\nRR", 1, :no_name)
+  expect_refused("\u{a0}:\nRR\nRR", 1, :no_name)
+  expect_refused("a:\nRR\nRR\na:\nGG\nGG", 4, :repeated_name)
+  expect_refused("a:\nRR\nRé", 3, :unknown_color)
+  expect_refused("a:\nRR\nRRR", 3, :ragged)
+  expect_refused("a:\nRR\nRR\nb:\nRRR\nRRR", 4, :different_size)
 }
 
-test "a row or a whole picture can be commented out" {
-  expect parse("Boat:\n.K\n# RR\nOO\n# Fish:\n# BO\n# OB\nSun:\nYY\nYY\n# To do:")
-    == parse("Boat:\n.K\nOO\nSun:\nYY\nYY")
+test "a picture that's too small or too large is refused" {
+  rows = each("", "RR", "R\nR", "RRRRRRRRR\nRRRRRRRRR", "RR\nRR\nRR\nRR\nRR\nRR\nRR\nRR\nRR")
+  expect_refused("a:\n{rows}", 1, :bad_size)
 }
+
+test "damaged input is read or refused, and never panics" (position: u8, byte: u8) {
+  var input = copy "a:\nRG\nB.\n\nb:\nKK\nYY\n".bytes
+  input[Int(position) % input.size] = byte
+  _ = parse(input.utf8_lossy()) catch error { expect 1 <= error.line_number <= 8 }
+}
+
+// Names
 
 // A name is made of pieces that mean something else to the reader, and then a number of its own.
 table Piece | text: Str {
@@ -118,56 +120,9 @@ test "whatever its name, a picture is read as it was written, or refused at that
   expect gallery == Gallery { size: Grid { width: 2, height: 2 }, pictures: expected }
 }
 
-fn demands_in(text: Str) -> List<Text> {
-  parse(text).pictures.map(picture => {
-    mark = if picture.demand.is_unique { " unique" } else { "" }
-    "{picture.name}={picture.demand.grade?.name else ""}{mark}"
-  })
-}
-
 expect demands_in(
   "Room 2: Boat: easy\nRG\nBY\nhard:unique  expert \nKK\nKR\nTree: hard hat:\nGG\nGK"
 ) == ["Room 2: Boat=easy", "hard=expert unique", "Tree: hard hat="]
-
-test "a demand holds for each turned copy, before it or after, but not for a mirror image" {
-  expect demands_in("a:\nRG\nBY\nb: hard\nBR\nYG\nc: unique\nRG\nBY\nd: easy\nGR\nYB")
-    == ["a=hard unique", "b=hard unique", "c=hard unique", "d=easy"]
-  expect demands_in("a: hard\nRGB\nKKK\nb: hard\nKKK\nBGR") == ["a=hard", "b=hard"]
-}
-
-test "each mistake in a demand is reported with its line" {
-  expect_refused(
-    "a:\nRR\nRR\nb: {each("tricky", "easy easy", "easy hard")}\nRG\nBY",
-    4,
-    :bad_demand,
-  )
-  expect_refused("Tree: hard:\nRR\nRR", 1, :demand_in_name)
-  expect_refused(": hard\nRR\nRR", 1, :no_name)
-  expect_refused("a: hard\nRR\nRR\na: hard\nGG\nGG", 4, :repeated_name)
-  expect_refused("a:\nRG\nBY\nb: easy\nBR\nYG\nc:\nRG\nBY\nd: hard\nYB\nGR", 10, :other_grade)
-}
-
-test "a grade that needs more cards is refused where it was written, and not at a copy" {
-  (grade, cards) = each(("medium", 3), ("hard", 4), ("expert", 5))
-  text = "a:\nRG\nBY\nb: {grade}\nRG\nBY"
-  expect parse(text, cards).pictures.size == 2
-  expect parse(text, cards - 1) fails ParseError { line_number: 4, problem: :too_few_cards }
-}
-
-test "a comment that ends with a demand is only refused if a row comes next" {
-  comment = each("# Fish: hard", "#2: Fish:unique", "# Fish: unique easy")
-  expect_refused("Boat:\n.K\nOO\n{comment}\n\nBO\nOB", 4, :split_rows)
-  expect_refused("Boat:\n{comment}\n\nBO\nOB", 2, :hidden_name)
-  expect parse("{comment}\nBoat:\n# Note: this is hard\n.K\nOO\n{comment}")
-    == parse("Boat:\n.K\nOO")
-}
-
-test "the last comment that ends as a name does is blamed, or else the first with a colon" {
-  expect_refused("a:\nRG\n# b:\n# c: easy\n# To do: d\nBY", 4, :split_rows)
-  expect_refused("a:\nRG\n# b\n# Note: c\n# To do: d\nBY", 4, :split_rows)
-  expect_refused("a:\n# b:\n# c: easy\n# To do: d\nRG\nBY", 3, :hidden_name)
-  expect_refused("# a:\nRG\nBY", 1, :hidden_name)
-}
 
 table Word | text: Str | is_demand: Bool {
   easy     | "easy"    | true
@@ -197,6 +152,59 @@ test "wherever a demand is written after a colon, it's obeyed or refused" (
   } else {
     expect demands_in(text) == ["a=", "{name.trim()}={grade.name}"]
   }
+}
+
+// Demands
+
+test "a demand holds for each turned copy, before it or after, but not for a mirror image" {
+  expect demands_in("a:\nRG\nBY\nb: hard\nBR\nYG\nc: unique\nRG\nBY\nd: easy\nGR\nYB")
+    == ["a=hard unique", "b=hard unique", "c=hard unique", "d=easy"]
+  expect demands_in("a: hard\nRGB\nKKK\nb: hard\nKKK\nBGR") == ["a=hard", "b=hard"]
+}
+
+test "each mistake in a demand is reported with its line" {
+  expect_refused(
+    "a:\nRR\nRR\nb: {each("tricky", "easy easy", "easy hard")}\nRG\nBY",
+    4,
+    :bad_demand,
+  )
+  expect_refused("Tree: hard:\nRR\nRR", 1, :demand_in_name)
+  expect_refused(": hard\nRR\nRR", 1, :no_name)
+  expect_refused("a: hard\nRR\nRR\na: hard\nGG\nGG", 4, :repeated_name)
+  expect_refused("a:\nRG\nBY\nb: easy\nBR\nYG\nc:\nRG\nBY\nd: hard\nYB\nGR", 10, :other_grade)
+}
+
+test "a grade that needs more cards is refused where it was written, and not at a copy" {
+  (grade, cards) = each(("medium", 3), ("hard", 4), ("expert", 5))
+  text = "a:\nRG\nBY\nb: {grade}\nRG\nBY"
+  expect parse(text, cards).pictures.size == 2
+  expect parse(text, cards - 1) fails ParseError { line_number: 4, problem: :too_few_cards }
+}
+
+// Comments
+
+test "a row or a whole picture can be commented out" {
+  expect parse("Boat:\n.K\n# RR\nOO\n# Fish:\n# BO\n# OB\nSun:\nYY\nYY\n# To do:")
+    == parse("Boat:\n.K\nOO\nSun:\nYY\nYY")
+}
+
+test "a picture whose name begins with # isn't joined to the one before it" {
+  expect_refused("Boat:\n.K\nOO\n\n#2 Fish:\nBO\nOB", 5, :split_rows)
+}
+
+test "a comment that ends with a demand is only refused if a row comes next" {
+  comment = each("# Fish: hard", "#2: Fish:unique", "# Fish: unique easy")
+  expect_refused("Boat:\n.K\nOO\n{comment}\n\nBO\nOB", 4, :split_rows)
+  expect_refused("Boat:\n{comment}\n\nBO\nOB", 2, :hidden_name)
+  expect parse("{comment}\nBoat:\n# Note: this is hard\n.K\nOO\n{comment}")
+    == parse("Boat:\n.K\nOO")
+}
+
+test "the last comment that ends as a name does is blamed, or else the first with a colon" {
+  expect_refused("a:\nRG\n# b:\n# c: easy\n# To do: d\nBY", 4, :split_rows)
+  expect_refused("a:\nRG\n# b\n# Note: c\n# To do: d\nBY", 4, :split_rows)
+  expect_refused("a:\n# b:\n# c: easy\n# To do: d\nRG\nBY", 3, :hidden_name)
+  expect_refused("# a:\nRG\nBY", 1, :hidden_name)
 }
 
 table Aside | text: Str              | has_colon: Bool | ends_as_name: Bool {
