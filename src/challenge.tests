@@ -35,7 +35,7 @@ test "a challenge is unique just when trying every stack finds one answer" (worl
   planned = answers.last() else return
   answer = easiest_answer(deck, deck[0].size, paint, planned)
   made = Challenge.new(deck, deck[0].size, Picture { name: "", paint }, answer)
-  turns = [0, 1, 2, 3].map(quarters => stack.turned(planned, quarters))
+  turns = model.turns_of(planned)
   expect (made.uniqueness is :unique) == (answers.size == 1)
   expect (made.uniqueness is :several) == answers.any(other => not turns.has(other))
   expect made.uniqueness is not :unsettled
@@ -57,7 +57,7 @@ test "a demand is met just when trying every stack says so, whichever answer is 
   (deck, paint) = world.deal()
   answers = model.answers(deck, paint).keys()
   answer = answers.last() else return
-  turns = [0, 1, 2, 3].map(quarters => stack.turned(answer, quarters))
+  turns = model.turns_of(answer)
   is_shortest = answers.all(other => other.size >= answer.size)
   grades: [(Grade?, Bool)] = [
     (none, true),

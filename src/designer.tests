@@ -70,7 +70,7 @@ test "small pictures that look alike are left with no rivals" {
   expect model.answers(puzzle.deck, corner.picture.paint).keys() == [corner.answer]
 
   // The cross looks the same from all four sides, so its whole stack can be turned.
-  turns = [0, 1, 2, 3].map(quarters => stack.turned(cross.answer, quarters))
+  turns = model.turns_of(cross.answer)
   expect model.answers(puzzle.deck, cross.picture.paint) == Set.of(turns)
   expect corner.uniqueness == :unique and cross.uniqueness == :symmetric
   expect cross.grade() == :medium

@@ -76,7 +76,7 @@ test "a challenge is spoiled just when comparing the inks of every stack says so
   target = inked(rows, palette)
   alike =
     seen.filter(((other, _)) => inked(other, palette) == target).map(((_, visible)) => visible)
-  turns: List<Stack> = [0, 1, 2, 3].map(quarters => stack.turned(answer, quarters))
+  turns = model.turns_of(answer)
   for demand in [Demand {}, Demand { grade: :easy }, Demand { grade: :medium }] {
     made = Challenge.new(deck, size, Picture { name: "", paint, demand }, answer)
     if not made.meets_demand { continue }

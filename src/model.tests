@@ -48,6 +48,14 @@ pub fn look(deck: [Card], layers: [Layer]) -> (Rows, Stack) {
   (seen, visible)
 }
 
+// Returns the whole stack after each number of quarter turns, from none to three.
+pub fn turns_of(layers: [Layer]) -> List<Stack> {
+  List.filled_by(4, quarters => layers.map(layer => {
+    unturned = if layer.pose >= 4 { 4 } else { 0 }
+    Layer { ..layer, pose: unturned + (layer.pose + quarters) % 4 }
+  }))
+}
+
 // Builds every stack there is, and gives up on none of them early.
 pub fn all_stacks(deck: [Card]) -> List<Stack> {
   var stacks: List<Stack> = [[]], next = 0
@@ -87,13 +95,8 @@ pub data SmallWorld { width: Few, height: Few, cards: Few, seed: Int }
 // may have no answer.
 pub fn SmallWorld.deal(self) -> (List<Card>, Paint) {
   size = Grid { width: @width, height: @height }
-  var rng = random.new(@seed), deck = List<Card>(), picture = Paint {}
-  while deck.size < @cards {
-    solid = (rng.next() | rng.next()) & size.cells()
-    if not card.is_one_piece(size.rim(), solid) { continue }
-    deck.push(Card { size, solid, front: speckles(edit rng, size), back: speckles(edit rng, size) })
-  }
-
+  var rng = random.new(@seed), picture = Paint {}
+  deck = random_deck(size, @cards, 1, edit rng)
   var layers = List.filled_by(@cards, index => Layer { card: index, pose: 2 * rng.below(4) })
   rng.shuffle(edit layers)
   for row, colors in look(deck, layers).0 {
@@ -103,16 +106,31 @@ pub fn SmallWorld.deal(self) -> (List<Card>, Paint) {
   (deck, picture)
 }
 
-fn speckles(edit rng: Rng, size: Grid) -> Paint {
-  Paint { planes: [rng.next() & size.cells(), 0, 0] }
+// Deals whole cards that are mostly solid. One plane gives them two colors, and three give eight.
+pub fn random_deck(size: Grid, cards: Int, planes: Int, edit rng: Rng) -> List<Card> {
+  var deck = List<Card>()
+  while deck.size < cards {
+    solid = (rng.next() | rng.next()) & size.cells()
+    if not card.is_one_piece(size.rim(), solid) { continue }
+    front = speckles(size, planes, edit rng)
+    back = speckles(size, planes, edit rng)
+    deck.push(Card { size, solid, front, back })
+  }
+
+  deck
+}
+
+fn speckles(size: Grid, planes: Int, edit rng: Rng) -> Paint {
+  var face = Paint {}
+  for k in 0..planes { face.planes[k] = rng.next() & size.cells() }
+  face
 }
 
 // Pictures in random colors have little in common, so they're the hardest to fit on one deck.
 pub fn noise(size: Grid, count: Size, seed: Int) -> Gallery {
   var rng = random.new(seed), made = List<Picture>()
   for number in 1..=count {
-    planes = [rng.next() & size.cells(), rng.next() & size.cells(), rng.next() & size.cells()]
-    made.push(Picture { name: "noise {number}", paint: Paint { planes } })
+    made.push(Picture { name: "noise {number}", paint: speckles(size, 3, edit rng) })
   }
 
   Gallery { size, pictures: made }

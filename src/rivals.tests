@@ -35,7 +35,7 @@ fn Bench.listed_rivals(self) -> List<Stack> {
 fn Bench.fresh_rivals(self) -> List<Stack> {
   @sketch.goals.flat_map(goal => {
     fits = @deck().map(piece => plain_solver.Fit.new(piece, goal.picture))
-    turns = [0, 1, 2, 3].map(quarters => stack.turned(goal.plan, quarters))
+    turns = model.turns_of(goal.plan)
     plain_solver.departures(@sketch.size, fits, goal.plan, 100)
       .filter(other => not turns.has(other))
   })

@@ -1,4 +1,5 @@
-// The plain version, as it was before tuning. Tests compare the program with it, seed for seed.
+// The plain version, which tests compare the program with, seed for seed. It has to follow any
+// change to the rules, but mustn't share the code that it checks.
 //
 // Fits all the pictures onto one deck, by simulated annealing. Each pass asks the solver for a
 // better stack for every picture, and then opens and closes windows to mend what's still wrong.

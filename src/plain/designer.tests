@@ -1,4 +1,5 @@
-// The plain version, as it was before tuning. Tests compare the program with it, seed for seed.
+// The plain version, which tests compare the program with, seed for seed. It has to follow any
+// change to the rules, but mustn't share the code that it checks.
 //
 // Designs a puzzle: makes many decks on all cores, and keeps the best.
 import parallel

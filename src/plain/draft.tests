@@ -1,4 +1,5 @@
-// The plain version, as it was before tuning. Tests compare the program with it, seed for seed.
+// The plain version, which tests compare the program with, seed for seed. It has to follow any
+// change to the rules, but mustn't share the code that it checks.
 //
 // A deck that's being designed. It has each card's windows, and a planned stack for each picture.
 // The colors follow from those: each cell of a picture votes for its color on the face that's seen

@@ -1,4 +1,5 @@
-// The plain version, as it was before tuning. Tests compare the program with it, seed for seed.
+// The plain version, which tests compare the program with, seed for seed. It has to follow any
+// change to the rules, but mustn't share the code that it checks.
 //
 // Finishes a draft. It paints the cells that no answer shows, and gets rid of rivals, which are the
 // stacks other than the planned one that show a picture. The solver finds a rival, one of that
@@ -8,6 +9,7 @@ import ./anneal { Cutter }
 import ../card { Card }
 import ./draft { Draft }
 import ../grid { Cell }
+import ../model
 import ../paint { Color, Paint }
 import ./solver { Fit }
 import ../stack { CardIndex, Layer, Stack }
@@ -129,6 +131,4 @@ fn Bench.rivals(self, weights: [Int]) -> List<Stack> {
 }
 
 // If a picture looks the same when it's turned, so does its stack, and no change can prevent that.
-fn is_turn_of(layers: Stack, plan: Stack) -> Bool {
-  [0, 1, 2, 3].any(quarters => stack.turned(plan, quarters) == layers)
-}
+fn is_turn_of(layers: Stack, plan: Stack) -> Bool { model.turns_of(plan).has(layers) }

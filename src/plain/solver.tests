@@ -1,4 +1,5 @@
-// The plain version, as it was before tuning. Tests compare the program with it, seed for seed.
+// The plain version, which tests compare the program with, seed for seed. It has to follow any
+// change to the rules, but mustn't share the code that it checks.
 //
 // Finds the stacks that show a picture. It lays cards from the top down, and never lays one that
 // would show a wrong cell, since nothing below could hide that.
@@ -41,18 +42,10 @@ inline fn Fit.poses_under(self, open: Cells) -> u64 {
 
 // A search stops when it has found `stacks`, or has tried to extend `steps` partial stacks. It
 // leaves out stacks that have more than `cards`.
-pub data Limits { stacks: Int, steps: Int, cards: Int = max_cards }
+data Limits { stacks: Int, steps: Int, cards: Int = max_cards }
 
-// The stacks have no completely hidden cards. If the search was exhaustive, there are no others.
-pub data Findings { stacks: List<Stack> = [], steps: Int = 0, is_exhaustive: Bool = true }
-
-pub fn solve(size: Grid, fits: [Fit], limits: Limits) -> Findings {
-  require fits.size <= max_cards
-
-  var search = Search { fits, limits }
-  search.extend(size.cells(), (u64(1) << fits.size) - 1)
-  search.findings
-}
+// The stacks have no completely hidden cards.
+data Findings { stacks: List<Stack> = [], steps: Int = 0 }
 
 // Returns stacks other than the plan that show the picture: one for each way of first leaving the
 // plan, if it's found within `steps`. Those are few even when the stacks are countless, as they are
@@ -82,20 +75,14 @@ type Search { fits: [Fit], limits: Limits, laid: Stack = [], findings: Findings 
 
 // Tries every way to cover the open cells with the cards that have a bit in `unused`.
 fn Search.extend(edit self, open: Cells, unused: u64) {
-  if @findings.stacks.size >= @limits.stacks {
-    @findings.is_exhaustive = false
-    return
-  }
+  if @findings.stacks.size >= @limits.stacks { return }
 
   if open == 0 {
     @findings.stacks.push(@laid)
     return
   }
 
-  if @findings.steps >= @limits.steps or @laid.size >= @limits.cards {
-    @findings.is_exhaustive = false
-    return
-  }
+  if @findings.steps >= @limits.steps or @laid.size >= @limits.cards { return }
 
   @findings.steps += 1
   fits = @fits
