@@ -185,14 +185,7 @@ pub fn Challenge.new(
   Challenge { picture, answer, uniqueness, meets_demand: has_mark and has_grade }
 }
 
-pub fn Challenge.grade(self) -> Grade { grade_for(@answer.size) }
-
-table grade_for(cards: Size) -> Grade {
-  0..=2 => :easy
-  3     => :medium
-  4     => :hard
-  else  => :expert
-}
+pub fn Challenge.grade(self) -> Grade { demand.grade_for(@answer.size) }
 
 // `turns` is how many ways round the picture looks the same, so each answer is found that often.
 fn judge(findings: Findings, turns: Size) -> Uniqueness {

@@ -2,8 +2,6 @@ import ./demand { Demand }
 import ./model { SmallWorld, small_card, small_paint, two_by_two }
 import ./stack { Layer }
 
-expect [1, 2, 3, 4, 5, 26].map(cards => grade_for(cards).stars) == [1, 1, 2, 3, 4, 4]
-
 fn a_on_b(third: Card, steps: Int = default_steps) -> Challenge {
   deck = [small_card("RG  ", "KK  "), small_card("YYB.", "PPPP"), third]
   planned: Stack = [Layer { card: 0, pose: 0 }, Layer { card: 1, pose: 0 }]

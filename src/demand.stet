@@ -1,10 +1,15 @@
-// What staff may demand of a picture's challenge.
+// Grades, and what staff may demand of a picture's challenge.
 
 pub table Grade | stars: Int | cards: Int {
   easy          | 1          | 2
   medium        | 2          | 3
   hard          | 3          | 4
   expert        | 4          | 5
+}
+
+// Grades an answer of this many cards. One that's off the table gets the nearest grade.
+pub fn grade_for(cards: Size) -> Grade {
+  Grade.all.first_where(grade => cards <= grade.cards) else :expert
 }
 
 // The default demands nothing.

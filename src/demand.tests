@@ -1,3 +1,5 @@
+expect [1, 2, 3, 4, 5, 26].map(cards => grade_for(cards).stars) == [1, 1, 2, 3, 4, 4]
+
 test "a grade and `unique` may come alone, or together in either order" {
   grade = each(Grade.all)
   expect parse(" ") == Demand {} and parse("unique") == Demand { is_unique: true }
