@@ -12,6 +12,7 @@ import ./card { Card }
 import ./draft { Draft, Goal }
 import ./grid { Cells, Grid, Lanes, Pose }
 import ./paint { Paint }
+import ./slot { Slot }
 import ./stack { CardIndex, Layer, max_cards }
 
 // These searches only steer the changes. A challenge is judged by a much longer one.
@@ -63,16 +64,15 @@ inline fn Views.wrong(self, picture: Paint) -> Lanes {
   wrong
 }
 
-// Each layer is 8 * card + pose.
 pub type Rival {
-  layers: [u8; max_cards] = [0; max_cards],
+  layers: [Slot; max_cards] = [0; max_cards],
   pub readonly size: Int where 0 <= it <= max_cards = 0,
 }
 
 pub fn Rival.layer(self, level: Size) -> Layer {
   require level < @size
 
-  Layer { card: @layers[level] / 8, pose: @layers[level] % 8 }
+  slot.layer_in(@layers[level])
 }
 
 // If a picture looks the same when it's turned, so does its stack, and no change can prevent that.
@@ -210,7 +210,7 @@ pub simd fn Census.undo(edit self) {
   }
 }
 
-// A set of layers, with a byte for each card and a bit for each pose.
+// A set of slots, with a byte for each card and a bit for each pose.
 type Layers = [u8; 32]
 
 // Which layers cover one cell of a picture, and which of those show each color there.
@@ -220,7 +220,7 @@ type ColorNumber = u8 where it < 8
 
 type Search {
   spots: Box<[Spot; 65]> = Box.of([Spot {}; 65]),  // by cell, and then an empty one
-  solids: [Cells; 256] = [0; 256],                 // by 8 * card + pose
+  solids: [Cells; 256] = [0; 256],                 // by slot
   colors: [ColorNumber; 65] = [0; 65],             // the numbers of the picture's colors
   laid: Rival = Rival {},
   steps: Int = 0,
@@ -231,7 +231,7 @@ inline fn Search.swap_views(edit self, index: CardIndex, before: Views, after: V
   for pose in 0..8 {
     (old_paint, new_paint) = (before.paint(pose), after.paint(pose))
     (was, now) = (before.solid[pose], after.solid[pose])
-    @solids[8 * index + pose] = now
+    @solids[slot.position(index, pose)] = now
     grid.each_bit((was ^ now) | (now & old_paint.differences(new_paint)), cell => {
       edit spot = @spots[cell]
       (leaving, coming) = (u8(grid.has(was, cell)) << pose, u8(grid.has(now, cell)) << pose)
@@ -253,7 +253,7 @@ inline fn Search.list_rivals(edit self, sketch: Draft, goal: Goal, edit trail: T
   trail.rivals.clear()
   var open = sketch.size.cells(), unused = (u32(1) << sketch.cards) - 1
   for level, layer in goal.plan {
-    planned = u8(8 * layer.card + layer.pose)
+    planned = slot.of(layer.card, layer.pose)
     trail.opens.push(open)
     _ = any_layer(@layers_under(open, unused), other => {
       if other == planned { return false }
@@ -274,7 +274,7 @@ inline fn Search.list_rivals(edit self, sketch: Draft, goal: Goal, edit trail: T
 // Lays a card, and says whether the stack can be finished. If so, it's left in `laid`.
 inline fn Search.lay(
   edit self,
-  layer: u8,
+  layer: Slot,
   level: Size,
   open: Cells,
   unused: u32,
@@ -289,7 +289,7 @@ inline fn Search.lay(
 
   @steps < quick_steps
     and level + 1 < max_cards
-    and @extend(level + 1, left, unused & ~(u32(1) << (layer / 8)), edit opens)
+    and @extend(level + 1, left, unused & ~(u32(1) << slot.card_in(layer)), edit opens)
 }
 
 simd fn Search.extend(
@@ -327,8 +327,8 @@ inline fn Search.layers_under(self, open: Cells, unused: u32) -> Layers {
   layers
 }
 
-// Visits layers, as 8 * card + pose, until the test passes.
-inline fn any_layer(layers: Layers, test: fn(u8) -> Bool) -> Bool {
+// Visits the slots of these layers until the test passes.
+inline fn any_layer(layers: Layers, test: fn(Slot) -> Bool) -> Bool {
   var cards = masks.bitmask_x32(card => layers[card] != 0)
   while cards != 0 {
     word = cards.trailing_zeros() / 8

@@ -8,6 +8,7 @@ import ./grid { Cells, Grid, Pose }
 import ./paint { Paint }
 import ./pictures { Gallery }
 import ./row { Route, Routes, Row }
+import ./slot { Slot }
 import ./stack { CardIndex, Layer, Stack, max_cards }
 import ./tally { Face, Tallies }
 
@@ -23,7 +24,7 @@ pub type Draft {
   pub readonly goals: List<Goal>,
   pub readonly routes: Routes,
   colors: List<Row>,     // by picture
-  solids: [Cells; 256],  // by `slot`
+  solids: [Cells; 256],  // by slot
   tallies: Tallies,      // by `face_number`, and then some spare faces for working out prices
   links: List<Links>,    // by card
 }
@@ -31,11 +32,9 @@ pub type Draft {
 // A picture that has no plan yet casts no votes.
 pub type Goal { pub readonly picture: Paint, pub readonly plan: Stack = [] }
 
-// Where `solids` has a card's solid cells in some pose. Two more slots have no cells and all cells.
-inline fn slot(index: CardIndex, pose: Pose) -> u8 { u8(8 * index + pose) }
-
-const empty_slot: u8 = 254
-const full_slot: u8 = 255
+// No layer has these slots. In `solids`, they have no cells and all cells.
+const empty_slot: Slot = 254
+const full_slot: Slot = 255
 
 inline fn face_number(index: CardIndex, is_back: Bool) -> Face { u8(2 * index + Int(is_back)) }
 
@@ -62,12 +61,12 @@ pub fn Draft.new(gallery: Gallery, solids: [Cells]) -> Draft {
 }
 
 pub inline fn Draft.solid(self, index: CardIndex, pose: Pose = 0) -> Cells {
-  @solids[slot(index, pose)]
+  @solids[slot.position(index, pose)]
 }
 
 inline fn Draft.set_solid(edit self, index: CardIndex, solid: Cells) {
   placed = @routes.every_pose(solid)
-  for pose in 0..8 { @solids[slot(index, pose)] = placed[pose] }
+  for pose in 0..8 { @solids[slot.position(index, pose)] = placed[pose] }
 }
 
 // Returns a face's winning colors, and the cells that have any votes. The others are left white.
@@ -134,9 +133,9 @@ type Link {
   pose: u8 where it < 8,   // of the card, in the plan
   route: u8 where it < 8,  // the layer's pose as seen from the card
   share: i8,
-  solid: u8,       // the layer's slot, or the full one for the card's own layer
-  above: [u8; 4],  // the slots of the layers over it, apart from the card
-  mirror: u8,      // the card's slot as seen from the layer
+  solid: Slot,       // the layer's slot, or the full one for the card's own layer
+  above: [Slot; 4],  // the slots of the layers over it, apart from the card
+  card_solid: Slot,  // the card's slot as seen from the layer
 }
 
 // A card's own layers come first, and the others are sorted by face and route. A knot is a run of
@@ -175,7 +174,7 @@ fn Draft.link(self, index: Size, plan: [Layer], level: Size, lower: Size) -> Lin
   var above = [empty_slot; 4]
   for i, upper in plan[..lower] {
     if i != level {
-      above[i] = slot(upper.card, grid.relative(upper.pose, viewer))
+      above[i] = slot.of(upper.card, grid.relative(upper.pose, viewer))
     }
   }
 
@@ -187,9 +186,9 @@ fn Draft.link(self, index: Size, plan: [Layer], level: Size, lower: Size) -> Lin
     pose: u8(viewer),
     route: u8(route),
     share: i8(fair_share(@size, plan.size)),
-    solid: if is_own { full_slot } else { slot(layer.card, route) },
+    solid: if is_own { full_slot } else { slot.of(layer.card, route) },
     above,
-    mirror: slot(plan[level].card, grid.relative(viewer, layer.pose)),
+    card_solid: slot.of(plan[level].card, grid.relative(viewer, layer.pose)),
   }
 }
 

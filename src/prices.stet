@@ -173,7 +173,7 @@ inline fn Draft.dearer_cells(self, link: Link, face: Face, active: Cells, showin
 // Casts the layer's votes where the card's windows open, and withdraws them where they close.
 inline fn Draft.move_votes(edit self, link: Link, face: Face, cells: Cells) {
   colors = row.moved(row.within(@colors_on_card(link), cells), @routes.undoing[link.route])
-  @tallies.cast(face, colors, ~@solids[link.mirror])
+  @tallies.cast(face, colors, ~@solids[link.card_solid])
 }
 
 const cell_numbers: Row = numbered()

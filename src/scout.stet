@@ -8,6 +8,7 @@ import ./draft { Depth, Draft, max_depth }
 import ./grid { Cells, Grid, Lanes }
 import ./paint { Paint }
 import ./row { Route, Row }
+import ./slot { Slot }
 import ./stack { CardIndex, Layer, Stack, max_cards }
 
 // The first four lanes have the card's front, and the others its back.
@@ -21,17 +22,17 @@ pub type Scout {
   looks: [Look; max_cards] = [Look {}; max_cards],  // by card
   right: [Lanes; max_cards] = [[0; 8]; max_cards],  // by card
   targets: List<[Lanes; 3]>,                        // by picture
-  // These have eight items for each card, in rows of eight cards.
+  // These are by slot, in rows of eight cards.
   shown: [Count; 256] = [0; 256],
   shown_right: [Count; 256] = [0; 256],
-  choices: [u64; 4],  // has a bit for each of those items whose pose is allowed
+  choices: [u64; 4],  // has a bit for each slot whose pose is allowed
   all_open: Lanes,    // A pose that isn't allowed has no open cells.
 }
 
 pub fn Scout.new(sketch: Draft) -> Scout {
   var choices = [u64(0); 4]
   for n in 0..8 * sketch.cards {
-    choices[n / 64] |= u64(sketch.size.allows(n % 8)) << (n % 64)
+    choices[n / 64] |= u64(sketch.size.allows(slot.pose_in(u8(n)))) << (n % 64)
   }
 
   var all_open = [Cells(0); 8]
@@ -97,17 +98,17 @@ pub inline fn Scout.near_miss(edit self, sketch: Draft, index: Size, depth: Dept
     for card in 0..sketch.cards {
       solid = sketch.solid(card)
       for pose in 0..8 {
-        @shown[8 * card + pose] = u8((open[pose] & solid).count_ones())
+        @shown[slot.position(card, pose)] = u8((open[pose] & solid).count_ones())
       }
 
       for pose in 0..8 {
-        @shown_right[8 * card + pose] = u8((open[pose] & @right[card][pose]).count_ones())
+        @shown_right[slot.position(card, pose)] = u8((open[pose] & @right[card][pose]).count_ones())
       }
     }
 
     best =
       @cheapest(sketch.cards, choices, open[0].count_ones(), share, share * cards_below, edit rng)
-    layer = Layer { card: best / 8, pose: best % 8 }
+    layer = slot.layer_in(best)
     @found.push(layer)
     choices[best / 64] &= ~(u64(0xff) << (8 * (layer.card % 8)))
     var solids = [Cells(0); 8]
@@ -132,7 +133,7 @@ fn relative_poses() -> [[PoseIndex; 8]; 8] {
 // No choice costs this much, since a layer shows at most `reserved` cells too many.
 const dearest: u8 = 255
 
-// Returns 8 * card + pose. A fault costs 2, and a cell that's left open costs 1 while a lower card
+// Returns a layer's slot. A fault costs 2, and a cell that's left open costs 1 while a lower card
 // may still get it right. The cards below need `reserved` cells. Costs are only compared, so they
 // leave out whatever is the same for every choice.
 inline fn Scout.cheapest(
@@ -143,7 +144,7 @@ inline fn Scout.cheapest(
   share: Int,
   reserved: Int,
   edit rng: Rng,
-) -> Int {
+) -> Slot {
   require 0 <= cards <= max_cards, 0 <= open <= 64, 0 <= share <= 32, 0 <= reserved <= 30
 
   (least, most) = (u8(share), u8(max(open - reserved, 0)))
@@ -169,7 +170,7 @@ inline fn Scout.cheapest(
     )
   }
 
-  best
+  u8(best)
 }
 
 const backward_steps: [Route; 6] = steps_back()
