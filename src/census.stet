@@ -218,10 +218,14 @@ type Spot { solid: Layers = [0; 32], showing: [Layers; 8] = [[0; 32]; 8] }
 
 type ColorNumber = u8 where it < 8
 
+// `layers_under` takes cells four at a time, and gets this number once they've run out, since it's
+// the trailing zeros of an empty set. Its spot stays empty, so it adds nothing and needs no test.
+const no_cell = 64
+
 type Search {
-  spots: Box<[Spot; 65]> = Box.of([Spot {}; 65]),  // by cell, and then an empty one
-  solids: [Cells; 256] = [0; 256],                 // by slot
-  colors: [ColorNumber; 65] = [0; 65],             // the numbers of the picture's colors
+  spots: Box<[Spot; no_cell + 1]> = Box.of([Spot {}; no_cell + 1]),  // by cell
+  solids: [Cells; 256] = [0; 256],                                   // by slot
+  colors: [ColorNumber; no_cell + 1] = [0; no_cell + 1],             // the picture's, by cell
   laid: Rival = Rival {},
   steps: Int = 0,
 }

@@ -23,8 +23,8 @@ pub type Quarters = Int where 0 <= it < 4
 // A set of cells for each pose.
 pub type Lanes = [Cells; 8]
 
-const top_row: Cells = 0xff
-const left_column: Cells = 0x0101_0101_0101_0101
+pub const top_row: Cells = 0xff
+pub const left_column: Cells = 0x0101_0101_0101_0101
 
 pub data Grid { width: Side, height: Side }
 

@@ -51,9 +51,8 @@ pub inline fn Routes.every_pose(self, cells: Cells) -> [Cells; 8] {
 }
 
 pub inline fn moved(bytes: Row, route: Route) -> Row {
-  var source = [u8(0); 64], out = [u8(0); 64]
-  for k in 0..64 { source[k] = bytes[k] }
-  for k in 0..64 { out[k] = source[Int(route[k])] }
+  var out = [u8(0); 64]
+  for k in 0..64 { out[k] = bytes[Int(route[k])] }
   out
 }
 

@@ -46,8 +46,8 @@ pub fn Sweeper.new(size: Grid) -> Sweeper {
   Sweeper {
     prices: Prices.new(),
     cutter: Cutter.new(size),
-    has_left: cells & ~0x0101_0101_0101_0101,
-    has_above: cells & ~0xff,
+    has_left: cells & ~grid.left_column,
+    has_above: cells & ~grid.top_row,
     draws,
     alone,
   }
