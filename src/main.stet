@@ -1,17 +1,15 @@
 // windowcards PICTURES --cards N[-M] --out FILE [--ink P=#8b5a2b]...
 import cli
 import io
-import unicode
-import ./challenge { Challenge }
 import ./counts { Counts }
 import ./designer
 import ./inks { Choices, Palette }
 import ./lookalikes
+import ./messages { report }
 import ./pictures
 import ./puzzle { Puzzle }
 import ./settings { Settings }
 import ./sheets
-import ./stack
 
 type Effort = Int where 1 <= it <= 1000
 
@@ -66,7 +64,7 @@ fn main() -> u8 {
   }
 
   // It only lists challenges once their pages are saved, and never hides a save that failed.
-  claim before summary(listed) {
+  claim before messages.summary(listed, _) {
     any save_pages(_, saved, _) returned _ { identical(saved, listed) }
   }
 
@@ -75,39 +73,26 @@ fn main() -> u8 {
   // A run that gets past its options, as --help doesn't, only succeeds by saving the pages.
   claim if result == 0 { save_pages returned _ or cli.report called }
 
-  options = cli.read<Options>("windowcards") catch e { return cli.report(e) }
-  text = io.read_text(options.file.path()) catch e { return io.report(2, "windowcards: {e}") }
-  gallery = pictures.parse(text, options.cards.highest) catch e {
-    return io.report(2, "windowcards: line {e.line_number}: {e.problem.message}")
-  }
+  options = cli.read<Options>(messages.program) catch e { return cli.report(e) }
+  text = io.read_text(options.file.path()) catch e { return report(:unreadable_pictures(e)) }
+  gallery = pictures.parse(text, options.cards.highest) catch e { return report(:bad_pictures(e)) }
 
   out = options.out.path()
-  is_input = io.is_same_file(options.file.path(), out) catch e { return report_lost_output(e) }
-  if is_input {
-    return io.report(2, "windowcards: --out would overwrite the pictures")
-  }
-
-  check_folder(out) catch e { return report_lost_output(e) }
+  is_input = io.is_same_file(options.file.path(), out) catch e { return report(:unusable_out(e)) }
+  if is_input { return report(:out_is_pictures) }
+  check_folder(out) catch e { return report(:unusable_out(e)) }
 
   settings = Settings { cards: options.cards.lowest, seed: options.seed }.lengthened(options.effort)
-  puzzle = designer.design_fewest(gallery, settings, options.cards.highest)
-    else return io.report(1, "windowcards: no deck was found; try more --cards, or more --effort")
-
-  if not puzzle.misses().is_empty() {
-    io.print_error(shortfall(puzzle))
-    return 1
-  }
+  puzzle =
+    designer.design_fewest(gallery, settings, options.cards.highest) else return report(:no_deck)
+  if not puzzle.misses().is_empty() { return report(:missed_demands(puzzle)) }
 
   palette = Palette { choices: options.ink }
   spoiled = lookalikes.spoiled(puzzle, palette)
-  if not spoiled.is_empty() {
-    io.print_error(confusion(palette, spoiled))
-    return 2
-  }
+  if not spoiled.is_empty() { return report(:spoiled_by_inks(palette, spoiled)) }
 
-  save_pages(out, puzzle, palette) catch e { return report_lost_output(e) }
-  Console.print(summary(puzzle))
-  if options.cards.is_range { Console.print("Cards: {puzzle.deck.size}") }
+  save_pages(out, puzzle, palette) catch e { return report(:failed_save(e)) }
+  Console.print(messages.summary(puzzle, options.cards))
   0
 }
 
@@ -144,37 +129,4 @@ fn save_pages(out: Path, puzzle: Puzzle, palette: Palette) {
   claim if succeeds { sheets.write returned _ }
 
   io.save_or_print(out, add => sheets.write(puzzle, palette, add))
-}
-
-fn report_lost_output(e: io.Error) -> u8 { io.report(3, "windowcards: can't save the pages: {e}") }
-
-fn shortfall(puzzle: Puzzle) -> Text {
-  var text = "windowcards: none of the decks that were found meets every demand; "
-    + "the closest has {puzzle.deck.size} cards, and fails these:"
-  for made in puzzle.misses() {
-    text.add("\n  {made.picture.name}: got {made.grade().name}, {made.uniqueness.label}")
-  }
-
-  text
-}
-
-fn confusion(palette: Palette, spoiled: [Challenge]) -> Text {
-  groups = palette.shared().map(group => group.map(color => "`{Char(color.letter)}`").join(" and "))
-  var text = "windowcards: --ink gives one ink to {groups.join(", and one to ")}, "
-    + "so other stacks may show these pictures; give each letter its own:"
-  for made in spoiled { text.add("\n  {made.picture.name}") }
-  text
-}
-
-fn summary(puzzle: Puzzle) -> Text {
-  var rows: List<List<Text>> = [["", "picture", "grade", "answer", "mark"]]
-  for index, made in puzzle.challenges {
-    answer = made.answer.map(layer => layer.label()).join(" on ")
-    rows.push(["{index + 1}", made.picture.name, made.grade().name, answer, made.uniqueness.label])
-  }
-
-  var text: Text = unicode.format_table(rows, [:right]).trim_end()
-  spares = puzzle.spare_cards().map(index => stack.card_name(index))
-  if not spares.is_empty() { text.add("\nIn none of these answers: {spares.join(", ")}") }
-  text
 }
